@@ -1,0 +1,95 @@
+// The roll on the spindle. It's made of narrow strips, one for each degree that the spindle has
+// turned, so strip 360 lies on strip 0, strip 361 lies on strip 1, and so on.
+import ./foam { Foam }
+import ./units { mm }
+
+pub const strips_per_turn = 360
+pub const spindle_radius = 55 * mm
+
+// A strip is a slice of one section. `inner` is how far its underside is from the spindle's middle.
+pub data Strip { section: Int, inner: Int, foam: Foam }
+
+pub fn Strip.outer(self) -> Int { @inner + @foam.thickness }
+
+pub type Roll {
+  pub readonly strips: List<Strip> = [],
+  pub readonly section_count: Int = 0,
+  // A section rarely spans a whole number of strips. This is the thousandths that were left over.
+  leftover: Int = 0,
+}
+  // Every section is wound exactly once, in order. The strips begin with the first section and end
+  // with the latest, and never skip one or go back.
+  claim if @strips.is_empty() {
+    @section_count == 0
+  } else {
+    @strips[0].section == 0 and @strips[@strips.size - 1].section == @section_count - 1
+  }
+  claim every i in 1..@strips.size { 0 <= @strips[i].section - @strips[i - 1].section <= 1 }
+  // Every strip rests on the real outline beneath it, with no gap and no overlap.
+  claim every i, strip in @strips {
+    strip.inner
+      == if i < strips_per_turn {
+        spindle_radius
+      } else {
+        @strips[i - strips_per_turn].inner + @strips[i - strips_per_turn].foam.thickness
+      }
+  }
+
+pub fn Roll.new() -> Roll { Roll {} }
+
+// The radius of the outline on which a strip lies, or will lie if it's in the turn that's to come.
+fn radius_under(strips: [Strip], index: Int) -> Int {
+  if index < strips_per_turn { spindle_radius } else { strips[index - strips_per_turn].outer() }
+}
+
+// The radius of the roll's outline, this many strips on from where the next will be laid.
+pub fn Roll.outline(self, ahead: Int) -> Int {
+  require 0 <= ahead < strips_per_turn
+
+  radius_under(@strips, @strips.size + ahead)
+}
+
+// How far the roll's farthest point is from the spindle's middle.
+pub fn Roll.reach(self) -> Int {
+  claim result >= spindle_radius and every strip in @strips { strip.outer() <= result }
+  claim result == spindle_radius or any strip in @strips { strip.outer() == result }
+
+  var farthest = spindle_radius
+  for strip in @strips { farthest = max(farthest, strip.outer()) }
+  farthest
+}
+
+// Winds on the next section. The fatter the roll is there, the less of a turn that takes.
+pub fn Roll.wind(edit self, foam: Foam, length: Int) {
+  claim @section_count == old @section_count + 1
+  claim @strips.size > old @strips.size and @strips[..old @strips.size] == old @strips
+  claim @strips[@strips.size - 1].foam == foam
+
+  turned = @leftover + millidegrees(length, @outline(0) + foam.thickness / 2)
+  span = max(turned / 1000, 1)
+  @leftover = turned % 1000
+
+  // The strips ease from the last section's thickness to this one's, so the surface has no steps.
+  previous = @strips.last()?.foam else Foam { ..foam, thickness: 1, relaxed: 1 }
+  for part in 1..=span {
+    inner = radius_under(@strips, @strips.size)
+    @strips.push(Strip { section: @section_count, inner, foam: previous.toward(foam, part, span) })
+  }
+
+  @section_count += 1
+}
+
+// The angle that a length covers at a radius.
+fn millidegrees(length: Int, radius: Int) -> Int {
+  millidegrees_per_radian = 57_296
+  length * millidegrees_per_radian / radius
+}
+
+// Lets one tick pass. Only the outer turn can swell, since the others are pinned beneath it.
+pub fn Roll.swell(edit self) {
+  claim @section_count == old @section_count and @strips.size == old @strips.size
+
+  for i in max(@strips.size - strips_per_turn, 0)..@strips.size {
+    @strips[i].foam = @strips[i].foam.swollen()
+  }
+}
