@@ -6,11 +6,11 @@ pub const section_length = 1 * cm
 // The width is in sections, and the height and the limit are in millimeters. `Section` explains the
 // other columns.
 pub table Stuffing | width: Int | height: Int | limit: Int | stiffness: Int | recovery: Int {
-  foam             | 0          | 80          | 16         | 54             | 1
-  padding          | 40         | 125         | 44         | 30             | 0
-  springs          | 32         | 140         | 50         | 75             | 5
-  pillow           | 34         | 175         | 66         | 34             | 3
-  pea              | 20         | 135         | 30         | 330            | 30
+  foam             | 0          | 80          | 14         | 72             | 1
+  padding          | 40         | 125         | 42         | 46             | 0
+  springs          | 32         | 140         | 40         | 78             | 3
+  pillow           | 34         | 175         | 54         | 38             | 2
+  pea              | 20         | 135         | 30         | 330            | 20
 }
 
 pub data Section {
