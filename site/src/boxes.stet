@@ -20,10 +20,10 @@ pub fn smallest_for(wound: Roll) -> Width {
 }
 
 pub table nickname(width: Int) -> Str {
-  ..=40   => "cookie tin"
-  41..=48 => "cake box"
-  49..=58 => "hatbox"
-  59..=70 => "drum case"
-  71..=84 => "rain barrel"
+  ..=48   => "cookie tin"
+  49..=56 => "cake box"
+  57..=66 => "hatbox"
+  67..=78 => "drum case"
+  79..=90 => "rain barrel"
   else    => "paddling pool"
 }

@@ -1,0 +1,33 @@
+// Recorded plays, which the other tests share.
+import ./job { Job }
+import ./orders { Customer, Order }
+
+// Each character of a play covers this many sections, and "#" means that the button is held. That's
+// about a fifth of a second, so a person could play it.
+pub const sections_per_beat = 4
+
+// These were found by a search, and have to be found again if the machine is retuned.
+pub fn five_star(customer: Customer) -> Text {
+  match customer {
+    :dachshund => "###.####.#.##.#.#####.###..##.#..#########..####.####...#.###..##.#####..####.##"
+    :cat => "#..######..#.#..#.#######.##.##.###.#.###.###.#.##.#####....#...#.########.###.."
+      + "####.#.###.####"
+    :python => "##.####.#..#.####...#..#..#.##.#.####..#.###.#.###.##.##...########.##.####.###."
+      + "##.#..######.###.####.##."
+    :giraffe => "#.###.##..#...#####.#.#.###..##..#.#.##.#.##...#..#..###.###.#####.#.#..#.##.#.#"
+      + "######.##.###....######..##..#####.##..."
+    :crocodile => "###..#.####...###..#.##..######.#.###...#...###...#..###.#.###.###.#..###...####"
+      + ".##...##.#####.####.##.###.#.###..##.###.######.#.##..######"
+    :dragon => "##.#####.#.####...########.##.#.###...####.####.#.#.#.########..####..#.#.#.####"
+      + "#.#.#####.##...#####.......#.#..#..#..####.#...###########.#.#.#####.##.####..##"
+  }
+}
+
+pub fn played(order: Order, play: Str) -> Job {
+  var job = Job(order.sections())
+  while not job.is_finished() {
+    job.tick(play.bytes.get(job.position / sections_per_beat) == '#')
+  }
+
+  job
+}
