@@ -38,7 +38,7 @@ pub type Roll {
 pub fn Roll.new() -> Roll { Roll {} }
 
 // The radius of the outline on which a strip lies, or will lie if it's in the turn that's to come.
-fn radius_under(strips: [Strip], index: Int) -> Int {
+pub fn radius_under(strips: [Strip], index: Int) -> Int {
   if index < strips_per_turn { spindle_radius } else { strips[index - strips_per_turn].outer() }
 }
 

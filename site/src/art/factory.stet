@@ -1,0 +1,99 @@
+// The whole picture of the factory, while a mattress is being wound.
+import browser
+import ../job { Job }
+import ../orders { Order }
+import ./feed
+import ./machine
+import ./paint { Pen }
+import ./point { Point, xy }
+import ./pose { Pose, spindle_x }
+import ./ribbon
+
+// All that one frame shows.
+pub data Scene { order: read Order, job: read Job, pose: Pose, seconds: F64 }
+
+// A camera says where on the screen the point under the roller is, and how many pixels a millimeter
+// takes.
+pub data Camera { origin: Point, scale: F64 }
+
+// The camera backs away as the roll grows, to keep all of it in view.
+pub fn camera_for(pose: Pose, size: Point) -> Camera {
+  radius = (pose.reach + 25.0).hypot(215.0)
+  (left, right) = (if size.x < size.y { 340.0 } else { 720.0 }, spindle_x + radius + 20.0)
+  (above, below) = (290.0, max(pose.depth, 120.0) + radius)
+  scale = min(size.x / (left + right), size.y / (above + below))
+  spare = size - xy(left + right, above + below) * scale
+  Camera { origin: xy(left * scale + spare.x * 0.7, above * scale + spare.y * 0.75), scale }
+}
+
+pub fn draw(pen: Pen, size: Point, scene: Scene) {
+  draw_wall(pen, size)
+  draw_line(pen, scene, camera_for(scene.pose, size))
+}
+
+fn draw_line(pen: Pen, scene: Scene, camera: Camera) {
+  pose = scene.pose
+  left = -camera.origin.x / camera.scale
+  paint.placed(pen, camera.origin, camera.scale, 0.0, () => {
+    draw_ordered_box(pen, scene, 15.0 / camera.scale)
+    machine.draw_stand(pen, pose)
+    machine.draw_belt(pen, pose, left)
+    machine.draw_spindle(pen, pose.spindle(), pose.turned)
+    ribbon.draw(pen, feed.slices(scene.job, pose, left), scene.order.lumps)
+    machine.draw_limit(pen, scene.job, pose, left)
+    machine.draw_roller(pen, scene.job.roller, pose, scene.seconds)
+  })
+}
+
+// A ring round the spindle shows the box that was ordered.
+fn draw_ordered_box(pen: Pen, scene: Scene, text_size: F64) {
+  (center, radius) = (scene.pose.spindle(), F64(scene.order.box_width) * 5.0)
+  color = if scene.pose.reach <= radius { paint.gold } else { "#ff8787" }
+  paint.disc(pen, center, radius, "rgb(8 20 26 / 0.35)")
+  paint.dashed(pen, 14.0, () => paint.outline(pen, color, 3.5))
+  paint.tag(pen, "{scene.order.box_width} cm box", center.around(radius, 220.0), text_size, color)
+}
+
+pub fn draw_wall(pen: Pen, size: Point) {
+  wall = pen.create_linear_gradient(0, 0, 0, size.y)
+  wall.add_color_stop(0, "#2b5965")
+  wall.add_color_stop(1, "#1b3a45")
+  pen.fill_style = wall
+  pen.fill_rect(0, 0, size.x, size.y)
+
+  var x = 50.0
+  while x < size.x {
+    draw_window(pen, xy(x, 26.0))
+    x += 270.0
+  }
+
+  draw_stock(pen, size)
+}
+
+fn draw_window(pen: Pen, corner: Point) {
+  paint.faded(pen, 0.07, () => {
+    for pane in 0..9 {
+      place = corner + xy(F64(pane % 3) * 52.0, F64(pane / 3) * 62.0)
+      paint.block(pen, place, xy(46.0, 56.0), "#d9f3ff", rounding: 4.0)
+    }
+  })
+}
+
+// Piles of empty boxes stand along the foot of the wall.
+fn draw_stock(pen: Pen, size: Point) {
+  for pile in 0..(size.x / 150.0).ceil().to_int_clamped(0, 40) {
+    var foot = xy(70.0 + 150.0 * F64(pile), size.y)
+    for level in 0..1 + (pile * 5 + 2) % 3 {
+      box = xy(112.0 - 22.0 * F64(level) - 9.0 * F64(pile % 2), 44.0 - 6.0 * F64(level))
+      foot.y -= box.y
+      paint.block(pen, foot - xy(box.x / 2.0, 0.0), box, "#21454f")
+      paint.block(
+        pen,
+        foot - xy(box.x / 2.0 + 4.0, 0.0),
+        xy(box.x + 8.0, 11.0),
+        "#28525d",
+        rounding: 3.0,
+      )
+    }
+  }
+}
