@@ -28,5 +28,101 @@ body { margin: 0; background: var(--ink) }
 .game > header { display: flex; align-items: center; gap: 1rem; padding: 0.5rem 1rem }
 h1 { margin: 0; font-size: 1.35rem; white-space: nowrap }
 
-.stage { position: relative }
-canvas { position: absolute; inset: 0; width: 100%; height: 100% }
+.toolbar { display: flex; margin-inline-start: auto }
+.bad { color: var(--bad) }
+
+/* The picture, and what lies over it */
+
+.stage { position: relative; overflow: hidden }
+.picture, canvas { position: absolute; inset: 0; width: 100%; height: 100% }
+
+.picture, .big-button, .big-button button {
+  cursor: pointer;
+  touch-action: none;
+  user-select: none;
+  -webkit-user-select: none;
+  -webkit-tap-highlight-color: transparent;
+}
+
+.paper {
+  position: absolute;
+  display: grid;
+  gap: 0.4rem;
+  padding: 1rem 1.25rem;
+  border-radius: var(--radius);
+  color: var(--ink);
+  background: var(--cream);
+  box-shadow: 0 8px 30px rgb(0 0 0 / 0.35);
+}
+
+.paper :is(h2, p) { margin: 0 }
+.paper h2 { font-size: 1.3rem }
+.paper q { font-style: italic }
+.paper kbd { color: var(--ink); background: #e6d8b8; border-color: #b9a87f }
+
+.ticket {
+  inset: auto auto 1.25rem 1.25rem;
+  width: min(29rem, 100% - 2.5rem);
+  rotate: -0.8deg;
+  pointer-events: none;
+}
+
+.ticket .task { font-weight: 700 }
+.ticket .hint { padding-top: 0.5rem; border-top: 2px dashed #d9c9a3; font-size: 0.9rem }
+.limit { color: #c92a2a }
+
+.notice {
+  position: absolute;
+  inset: 0;
+  display: grid;
+  place-content: center;
+  margin: 0;
+  font: 700 2.5rem var(--font-heading);
+  background: rgb(20 38 46 / 0.45);
+  pointer-events: none;
+}
+
+/* The bar under the picture */
+
+.controls {
+  display: grid;
+  grid-template-columns: 1fr minmax(12rem, 22rem) 1fr;
+  align-items: center;
+  gap: 0.5rem 2rem;
+  padding: 0.7rem 1rem 0.9rem;
+}
+
+.heat { justify-self: end; width: min(16rem, 100%) }
+.heat span, .figures dt { font-size: 0.8rem; font-weight: 400; white-space: nowrap }
+.heat:not(.bad) span, .figures dt { color: var(--mist) }
+.heat progress { width: 100%; height: 0.9rem; overflow: hidden; border-radius: 1rem }
+.heat progress, .heat ::-webkit-progress-bar { background: var(--slate) }
+.heat ::-webkit-progress-value { height: 0.9rem; background: #ff8a4c; transition: none }
+.heat ::-moz-progress-bar { height: 0.9rem; background: #ff8a4c }
+
+.big-button button {
+  display: block;
+  width: 100%;
+  height: 3.4rem;
+  border-radius: 2rem;
+  font-size: 1.2rem;
+  font-weight: 700;
+  text-align: center;
+  color: var(--ink);
+  background: var(--gold);
+  box-shadow: 0 5px 0 #b07d12;
+  transition: translate 60ms, box-shadow 60ms;
+}
+
+.big-button .down { translate: 0 5px; box-shadow: 0 0 0 #b07d12 }
+.big-button .hot { background: var(--bad) }
+
+.figures { display: flex; gap: 1.75rem; margin: 0 }
+.figures dd { margin: 0; font-size: 1.35rem; font-weight: 700; white-space: nowrap }
+
+@media (width < 760px) {
+  .controls { grid-template-columns: minmax(0, 1fr) auto; gap: 0.5rem 1rem }
+  .big-button { grid-area: 2 / 1 / 3 / 3 }
+  .figures { gap: 0.9rem }
+  .figures dd { font-size: 1.05rem }
+}

@@ -1,8 +1,76 @@
+// The page: its layout and its keys.
+import icons { Icon }
+import ./controls { Controls, Pressable }
+import ./game
 import ./stage { Stage }
 
 view Page() {
-  <main class="game dark">
-    <header><h1>"Mattress in a Box"</h1></header>
-    <div class="stage"><Stage/></div>
+  <main class="game dark" on.keydown={key_down(event)} on.keyup={key_up(event)}>
+    <header>
+      <h1>"Mattress in a Box"</h1>
+      <Toolbar/>
+    </header>
+    <div class="stage">
+      <Pressable class="picture"><Stage/></Pressable>
+      match game.phase {
+        :ready => <Ticket/>
+        :paused => <p class="notice" role="status">"Paused"</p>
+        else => {}
+      }
+    </div>
+    <Controls/>
   </main>
+}
+
+fn key_down(event: KeyEvent) {
+  if event.ctrl or event.meta or event.alt { return }
+
+  // Space works the roller wherever the focus is, so it mustn't also press a button or scroll.
+  if event.key == " " { event.prevent_default() }
+  if event.repeat { return }
+  match event.key {
+    " " => game.hold(:key(" "))
+    "p" | "P" => game.toggle_pause()
+    "r" | "R" => game.restart()
+    else => return
+  }
+}
+
+fn key_up(event: KeyEvent) {
+  if event.key == " " { event.prevent_default() }
+  game.release(:key(event.key))
+}
+
+view Toolbar() {
+  live is_paused = game.phase == :paused
+
+  <div class="toolbar">
+    <button
+      class="ghost icon"
+      aria-label={if @is_paused { "Carry on" } else { "Pause" }}
+      disabled={game.phase is not (:winding | :paused)}
+      on.click={game.toggle_pause()}
+    >
+      <Icon name={if @is_paused { icons.play } else { icons.pause }}/>
+    </button>
+    <button class="ghost icon" aria-label="Start over" on.click={game.restart()}>
+      <Icon name={icons.rotate_ccw}/>
+    </button>
+  </div>
+}
+
+view Ticket() {
+  live order = game.order
+
+  <section class="ticket paper" aria-label="The order">
+    <h2>"{@order.name} the {@order.customer.name}"</h2>
+    <q>{@order.request}</q>
+    <p class="task">
+      "Get {(F64(@order.length) / 100.0).to_fixed(1)} m of mattress into a {@order.box_width} cm box."
+    </p>
+    <p class="hint">
+      "Hold "<kbd>"Space"</kbd>" or press anywhere to squeeze. Let go before the "
+      <b class="limit">"red line"</b>", and keep the lumps from piling up."
+    </p>
+  </section>
 }

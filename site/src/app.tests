@@ -1,7 +1,124 @@
-import test_tabs { css, open_tab, wait }
+import test_tabs { css, wait }
+import ./player { heat, hold_for, open_game, start, text, wait_ticks }
 
-test "the page opens on the factory" with test_tabs {
-  tab = open_tab("/")
+with test_tabs
+
+const down = ".big-button .down"
+
+test "the belt waits for the first press" {
+  tab = open_game()
+  wait(3s)
+  expect tab.is_visible("Get 3.2 m of mattress into a 56 cm box.")
+  expect text(tab, ".figures dd") == "12 cm|56 cm|0 cm"
+  tab.press("space")
+  wait(3s)
+  expect tab.count(css(".ticket")) == 0 and tab.is_visible("Hold to squeeze")
+  expect text(tab, "#box") != "12 cm"
+}
+
+test "each section that's squeezed past the line adds a centimeter of dent" {
+  tab = open_game()
+  start(tab)
+  tab.key_up("space")
+  wait_ticks(40)
+
+  // From rest, the roller reaches the limit of plain foam in its 33rd tick.
+  tab.key_down("space")
+  wait_ticks(32)
+  expect text(tab, "#dents") == "0 cm"
+  wait_ticks(4)
+  expect text(tab, "#dents") == "4 cm" and tab.count(css("#dents.bad")) == 1
+}
+
+test "holding on overheats the roller, which then cools though the button is still down" {
+  tab = open_game()
+  tab.key_down("space")
+  wait(4s)
+  expect tab.is_visible("Roller heat") and heat(tab) > 700
+  wait(1.5s)
+  expect tab.is_visible("Overheated") and tab.is_visible("Cooling…")
+  before = heat(tab)
+  wait_ticks(12)
+  expect heat(tab) == before - 12 * 24
+  wait(1.5s)
+  expect tab.is_visible("Roller heat")
+}
+
+test "a tap that falls between two ticks still counts" {
+  tab = open_game()
+  tab.press("space")
   wait(100ms)
-  expect tab.color_at(css("canvas"), 5.0, 5.0).a == 255
+  expect heat(tab) > 0
+  wait(100ms)
+  expect heat(tab) == 0
+}
+
+test "the mouse works on the picture and on the button, and can be let go anywhere" {
+  tab = open_game()
+  tab.point_at(css(each("canvas", "#squeeze")), 40.0, 20.0)
+  tab.pointer_down()
+  wait_ticks(10)
+  expect tab.count(css(down)) == 1 and heat(tab) > 0
+  tab.point_at(css("h1"), 5.0, 5.0)
+  tab.pointer_up()
+  wait_ticks(10)
+  expect tab.count(css(down)) == 0 and heat(tab) == 0
+}
+
+test "the button stays down until the last finger or key lets go, or the touch is canceled" {
+  tab = open_game()
+  tab.finger_down(css("canvas"), 50.0, 50.0)
+  tab.finger_down(css("canvas"), 150.0, 50.0, finger: 2)
+  tab.key_down("space")
+  tab.finger_up()
+  tab.key_up("space")
+  expect tab.count(css(down)) == 1
+  tab.cancel_touch()
+  expect tab.count(css(down)) == 0
+}
+
+test "Enter holds the big button when it has the focus" {
+  tab = open_game()
+  tab.focus(css("#squeeze"))
+  tab.key_down("enter")
+  expect tab.count(css(down)) == 1
+  tab.key_up("enter")
+  expect tab.count(css(down)) == 0
+}
+
+test "pausing stops everything, and a press carries on" {
+  tab = open_game()
+  hold_for(tab, 20)
+  tab.click("Pause")
+  before = heat(tab)
+  wait(1s)
+  expect tab.is_visible("Paused") and heat(tab) == before
+
+  // The pause button has the focus, and Space mustn't press it as well.
+  hold_for(tab, 4)
+  expect not tab.is_visible("Paused") and heat(tab) > before
+  tab.press("p")
+  expect tab.is_visible("Paused")
+  tab.press("p")
+  expect not tab.is_visible("Paused")
+}
+
+test "leaving the tab pauses, and lets go of the button" {
+  tab = open_game()
+  tab.key_down("space")
+  wait_ticks(10)
+  tab.hide()
+  tab.show()
+  expect tab.is_visible("Paused") and tab.count(css(down)) == 0
+}
+
+test "starting over in the middle of a press gives a fresh mattress, which waits" {
+  tab = open_game()
+  tab.key_down("space")
+  wait(4s)
+  tab.press("r")
+  tab.key_repeat("space")
+  wait(1s)
+  expect tab.is_visible("Hold to start") and heat(tab) == 0
+  expect text(tab, ".figures dd") == "12 cm|56 cm|0 cm"
 }

@@ -3,9 +3,7 @@ import browser
 import ./art/factory
 import ./art/paint { Pen }
 import ./art/point { Point, xy }
-import ./art/pose { Pose }
-import ./job { Job }
-import ./orders
+import ./game
 
 pub view Stage() {
   <canvas role="img" aria-label="The factory" on.mount={await animate(element)}></canvas>
@@ -13,13 +11,24 @@ pub view Stage() {
 
 fn animate(canvas: HTMLCanvasElement) {
   pen = canvas.get_context("2d") else return
-  order = orders.book[3]
-  job = Job(order.sections())
+  var last_frame = await Window.next_frame()
   loop {
     now = await Window.next_frame()
-    size = fit(canvas, pen)
-    factory.draw(pen, size, factory.Scene { order, job, pose: Pose(job), seconds: now / 1000.0 })
+
+    // After a stall, the belt carries on from where it was, and doesn't leap ahead.
+    game.advance(min(now - last_frame, 100.0) / 1000.0)
+    last_frame = now
+    draw(pen, fit(canvas, pen), now / 1000.0)
   }
+}
+
+fn draw(pen: Pen, size: Point, seconds: F64) {
+  factory.draw(pen, size, factory.Scene {
+    order: game.order,
+    job: game.job,
+    pose: game.pose(),
+    seconds,
+  })
 }
 
 // Gives the canvas one pixel for each of the screen's, and returns its size in CSS pixels.

@@ -17,10 +17,11 @@ pub data Scene { order: read Order, job: read Job, pose: Pose, seconds: F64 }
 pub data Camera { origin: Point, scale: F64 }
 
 // The camera backs away as the roll grows, to keep all of it in view.
-pub fn camera_for(pose: Pose, size: Point) -> Camera {
-  radius = (pose.reach + 25.0).hypot(215.0)
-  (left, right) = (if size.x < size.y { 340.0 } else { 720.0 }, spindle_x + radius + 20.0)
-  (above, below) = (290.0, max(pose.depth, 120.0) + radius)
+pub fn camera_for(scene: Scene, size: Point) -> Camera {
+  pose = scene.pose
+  radius = max(pose.reach, ordered_radius(scene))
+  (left, right) = (if size.x < size.y { 340.0 } else { 720.0 }, spindle_x + radius + 30.0)
+  (above, below) = (290.0, max(pose.depth + pose.reach + 40.0, 200.0 + radius * 0.7))
   scale = min(size.x / (left + right), size.y / (above + below))
   spare = size - xy(left + right, above + below) * scale
   Camera { origin: xy(left * scale + spare.x * 0.7, above * scale + spare.y * 0.75), scale }
@@ -28,7 +29,7 @@ pub fn camera_for(pose: Pose, size: Point) -> Camera {
 
 pub fn draw(pen: Pen, size: Point, scene: Scene) {
   draw_wall(pen, size)
-  draw_line(pen, scene, camera_for(scene.pose, size))
+  draw_line(pen, scene, camera_for(scene, size))
 }
 
 fn draw_line(pen: Pen, scene: Scene, camera: Camera) {
@@ -45,9 +46,11 @@ fn draw_line(pen: Pen, scene: Scene, camera: Camera) {
   })
 }
 
+fn ordered_radius(scene: Scene) -> F64 { F64(scene.order.box_width) * 5.0 }
+
 // A ring round the spindle shows the box that was ordered.
 fn draw_ordered_box(pen: Pen, scene: Scene, text_size: F64) {
-  (center, radius) = (scene.pose.spindle(), F64(scene.order.box_width) * 5.0)
+  (center, radius) = (scene.pose.spindle(), ordered_radius(scene))
   color = if scene.pose.reach <= radius { paint.gold } else { "#ff8787" }
   paint.disc(pen, center, radius, "rgb(8 20 26 / 0.35)")
   paint.dashed(pen, 14.0, () => paint.outline(pen, color, 3.5))

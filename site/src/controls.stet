@@ -1,0 +1,62 @@
+// The bar under the picture, with the big button and the gauges.
+import ./game
+import ./roller
+
+// Anything inside this acts as the button, for a mouse or a finger.
+pub view Pressable(children: view(), ...div) {
+  <div
+    on.pointerdown={if event.button == 0 { game.hold(:pointer(event.id)) }}
+    // Having this handler makes the element follow a pointer that leaves it while it's down.
+    on.pointermove={}
+    on.pointerup={game.release(:pointer(event.id))}
+    on.pointercancel={game.release(:pointer(event.id))}
+    on.contextmenu.prevent={}
+    ...
+  >
+    children()
+  </div>
+}
+
+pub view Controls() {
+  <footer class="controls">
+    <label class="heat" class.bad={game.job.roller.is_overheated}>
+      <span>
+        if game.job.roller.is_overheated { "Overheated" } else { "Roller heat" }
+      </span>
+      <progress max={roller.max_heat} value={game.job.roller.heat}></progress>
+    </label>
+    <Pressable class="big-button"><SqueezeButton/></Pressable>
+    <Figures/>
+  </footer>
+}
+
+view SqueezeButton() {
+  <button
+    id="squeeze"
+    type="button"
+    class="plain"
+    class.down={game.is_held}
+    class.hot={game.job.roller.is_overheated}
+    on.keydown.enter={if not event.repeat { game.hold(:key("Enter")) }}
+  >
+    match game.phase {
+      :ready => "Hold to start"
+      :paused => "Hold to carry on"
+      :winding if game.job.roller.is_overheated => "Cooling…"
+      else => "Hold to squeeze"
+    }
+  </button>
+}
+
+view Figures() {
+  live dents = game.job.dent_count()
+
+  <dl class="figures">
+    <div>
+      <dt>"Box so far"</dt>
+      <dd id="box" class.bad={game.box_width > game.order.box_width}>"{game.box_width} cm"</dd>
+    </div>
+    <div><dt>"Ordered"</dt><dd id="ordered">"{game.order.box_width} cm"</dd></div>
+    <div><dt>"Dented"</dt><dd id="dents" class.bad={@dents > 0}>"{@dents} cm"</dd></div>
+  </dl>
+}

@@ -1,0 +1,97 @@
+// The state of the game, and what the player can do to it.
+import ./art/pose { Pose }
+import ./boxes
+import ./job { Job }
+import ./orders
+
+pub type Phase = ready | winding | paused | finished
+
+// Several things can hold the button at once, and it's down until the last of them lets go.
+pub type Holder = key(name: Text) | pointer(id: Int)
+
+pub var order_number = 0
+pub live order = orders.book[@order_number]
+
+pub var phase = Phase.ready
+pub var job = Job(orders.book[0].sections())
+pub live box_width = boxes.smallest_for(@job.roll)
+
+var holders = Set<Holder>()
+pub live is_held = not @holders.is_empty()
+
+// A tap that's over before the next tick still counts for that tick.
+var was_tapped = false
+
+// How much of a tick has passed since the last one, and where things were before it.
+var tick_share = 0.0
+var last_pose = Pose(@job)
+live next_pose = Pose(@job)
+
+pub fn pose() -> Pose { @last_pose.toward(@next_pose, @tick_share) }
+
+pub fn start_order(number: Int) {
+  @order_number = number
+  @job = Job(@order.sections())
+  @last_pose = @next_pose
+  @tick_share = 0.0
+  @phase = :ready
+  let_go()
+}
+
+pub fn restart() { start_order(@order_number) }
+
+pub live is_on_belt = @phase is :ready | :winding | :paused
+
+// Pressing also starts the belt, or starts it again.
+pub fn hold(holder: Holder) {
+  if not @is_on_belt { return }
+  @holders.add(holder)
+  @was_tapped = true
+  @phase = :winding
+}
+
+pub fn release(holder: Holder) { @holders.swap_remove(holder) }
+
+fn let_go() {
+  @holders = Set<Holder>()
+  @was_tapped = false
+}
+
+pub fn pause() {
+  let_go()
+  if @phase == :winding { @phase = :paused }
+}
+
+pub fn toggle_pause() {
+  if @phase == :paused { @phase = :winding } else { pause() }
+}
+
+// A key that's let go in another window is never reported, and nobody is watching the belt either.
+task pause_when_away {
+  loop {
+    await Window.wait_for(["blur", "visibilitychange"])
+    pause()
+  }
+}
+
+pub fn advance(seconds: F64) {
+  if @phase != :winding { return }
+  @tick_share += seconds * F64(@order.sections_per_second)
+  while @tick_share >= 1.0 and @phase == :winding {
+    @tick_share -= 1.0
+    tick()
+  }
+}
+
+fn tick() {
+  @last_pose = @next_pose
+  @job.tick(@is_held or @was_tapped)
+  @was_tapped = false
+  if @job.is_finished() { finish() }
+}
+
+fn finish() {
+  let_go()
+  @last_pose = @next_pose
+  @phase = :finished
+}
