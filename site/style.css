@@ -95,10 +95,8 @@ h1 { margin: 0; font-size: 1.35rem; white-space: nowrap }
 .heat { justify-self: end; width: min(16rem, 100%) }
 .heat span, .figures dt { font-size: 0.8rem; font-weight: 400; white-space: nowrap }
 .heat:not(.bad) span, .figures dt { color: var(--mist) }
-.heat progress { width: 100%; height: 0.9rem; overflow: hidden; border-radius: 1rem }
-.heat progress, .heat ::-webkit-progress-bar { background: var(--slate) }
-.heat ::-webkit-progress-value { height: 0.9rem; background: #ff8a4c; transition: none }
-.heat ::-moz-progress-bar { height: 0.9rem; background: #ff8a4c }
+.heat [role="meter"] { margin-top: 0.25rem; overflow: hidden; border-radius: 1rem; background: var(--slate) }
+.heat [role="meter"] div { height: 0.9rem; background: #ff8a4c; transition: width 60ms linear }
 
 .big-button button {
   display: block;
@@ -125,4 +123,8 @@ h1 { margin: 0; font-size: 1.35rem; white-space: nowrap }
   .big-button { grid-area: 2 / 1 / 3 / 3 }
   .figures { gap: 0.9rem }
   .figures dd { font-size: 1.05rem }
+}
+
+@media (orientation: portrait) {
+  .ticket { inset: 4.25rem auto auto 0.75rem; width: min(29rem, 100% - 1.5rem); rotate: none }
 }

@@ -122,3 +122,10 @@ test "starting over in the middle of a press gives a fresh mattress, which waits
   expect tab.is_visible("Hold to start") and heat(tab) == 0
   expect text(tab, ".figures dd") == "12 cm|56 cm|0 cm"
 }
+
+test "the picture warns of a lump that will land on another" {
+  tab = open_game()
+  expect tab.name_of(css("canvas")) == "The factory. Next: pillow lands clear"
+  player.play(tab, "###.".repeat(12))
+  expect tab.name_of(css("canvas")) == "The factory. Next: pillow lands on pillow!"
+}

@@ -19,15 +19,24 @@ pub view Pressable(children: view(), ...div) {
 
 pub view Controls() {
   <footer class="controls">
-    <label class="heat" class.bad={game.job.roller.is_overheated}>
-      <span>
-        if game.job.roller.is_overheated { "Overheated" } else { "Roller heat" }
-      </span>
-      <progress max={roller.max_heat} value={game.job.roller.heat}></progress>
-    </label>
+    <HeatGauge/>
     <Pressable class="big-button"><SqueezeButton/></Pressable>
     <Figures/>
   </footer>
+}
+
+view HeatGauge() {
+  live heat = game.job.roller.heat
+  live is_overheated = game.job.roller.is_overheated
+
+  <div class="heat" class.bad={@is_overheated}>
+    <span>
+      if @is_overheated { "Overheated" } else { "Roller heat" }
+    </span>
+    <div role="meter" aria-label="Heat" aria-valuemax={roller.max_heat} aria-valuenow={@heat}>
+      <div style.width="{100 * @heat / roller.max_heat}%"></div>
+    </div>
+  </div>
 }
 
 view SqueezeButton() {

@@ -1,6 +1,7 @@
 // The state of the game, and what the player can do to it.
 import ./art/pose { Pose }
 import ./boxes
+import ./forecast { Forecast }
 import ./job { Job }
 import ./orders
 
@@ -15,6 +16,7 @@ pub live order = orders.book[@order_number]
 pub var phase = Phase.ready
 pub var job = Job(orders.book[0].sections())
 pub live box_width = boxes.smallest_for(@job.roll)
+pub live forecast = Forecast(@job, @order.lumps)
 
 var holders = Set<Holder>()
 pub live is_held = not @holders.is_empty()

@@ -42,6 +42,6 @@ pub fn play(tab: BrowserTab, beats: Str) {
 pub fn text(tab: BrowserTab, selector: Str) -> Text { tab.texts(css(selector)).join("|") }
 
 pub fn heat(tab: BrowserTab) -> Int {
-  value = tab.attribute(css("progress"), "value") else panic("the gauge has no value")
+  value = tab.attribute(css("[role=meter]"), "aria-valuenow") else panic("the gauge has no value")
   value.to_int() else panic("the gauge's value isn't a number")
 }

@@ -5,8 +5,13 @@ import ./art/paint { Pen }
 import ./art/point { Point, xy }
 import ./game
 
+live description = match game.forecast.landing {
+  some(landing) => "The factory. Next: {landing.verdict()}"
+  none => "The factory"
+}
+
 pub view Stage() {
-  <canvas role="img" aria-label="The factory" on.mount={await animate(element)}></canvas>
+  <canvas role="img" aria-label={@description} on.mount={await animate(element)}></canvas>
 }
 
 fn animate(canvas: HTMLCanvasElement) {
@@ -26,6 +31,7 @@ fn draw(pen: Pen, size: Point, seconds: F64) {
   factory.draw(pen, size, factory.Scene {
     order: game.order,
     job: game.job,
+    forecast: game.forecast,
     pose: game.pose(),
     seconds,
   })

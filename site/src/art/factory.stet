@@ -1,8 +1,10 @@
 // The whole picture of the factory, while a mattress is being wound.
 import browser
+import ../forecast { Forecast }
 import ../job { Job }
 import ../orders { Order }
 import ./feed
+import ./guides
 import ./machine
 import ./paint { Pen }
 import ./point { Point, xy }
@@ -10,17 +12,28 @@ import ./pose { Pose, spindle_x }
 import ./ribbon
 
 // All that one frame shows.
-pub data Scene { order: read Order, job: read Job, pose: Pose, seconds: F64 }
+pub data Scene {
+  order: read Order,
+  job: read Job,
+  forecast: read Forecast,
+  pose: Pose,
+  seconds: F64,
+}
 
 // A camera says where on the screen the point under the roller is, and how many pixels a millimeter
 // takes.
 pub data Camera { origin: Point, scale: F64 }
 
+fn Camera.left(self) -> F64 { -@origin.x / @scale }
+
+// Words stay the same size on the screen, however far away the camera is.
+fn Camera.text_size(self) -> F64 { (@scale * 20.0).clamp(12.0, 15.0) / @scale }
+
 // The camera backs away as the roll grows, to keep all of it in view.
 pub fn camera_for(scene: Scene, size: Point) -> Camera {
   pose = scene.pose
   radius = max(pose.reach, ordered_radius(scene))
-  (left, right) = (if size.x < size.y { 340.0 } else { 720.0 }, spindle_x + radius + 30.0)
+  (left, right) = (if size.x < size.y * 1.3 { 340.0 } else { 720.0 }, spindle_x + radius + 30.0)
   (above, below) = (290.0, max(pose.depth + pose.reach + 40.0, 200.0 + radius * 0.7))
   scale = min(size.x / (left + right), size.y / (above + below))
   spare = size - xy(left + right, above + below) * scale
@@ -29,14 +42,36 @@ pub fn camera_for(scene: Scene, size: Point) -> Camera {
 
 pub fn draw(pen: Pen, size: Point, scene: Scene) {
   draw_wall(pen, size)
-  draw_line(pen, scene, camera_for(scene, size))
+  is_tall = size.y > size.x * 1.2
+  taken = if is_tall { size.y * 0.42 } else { 0.0 }
+  var camera = camera_for(scene, size - xy(0.0, taken))
+  camera.origin.y += taken
+  draw_line(pen, scene, camera)
+  draw_guides(pen, scene, camera)
+  if is_tall {
+    draw_close_up(pen, scene, xy(12.0, 68.0), xy(size.x - 24.0, taken - 68.0))
+  }
+
+  width = min(size.x - 48.0, 400.0)
+  guides.draw_overview(pen, scene.job, scene.order.lumps, scene.pose, xy(12.0, 12.0), width)
+}
+
+// On a tall screen the whole line is small, so the spare room shows the roller from close by.
+fn draw_close_up(pen: Pen, scene: Scene, corner: Point, size: Point) {
+  scale = min(size.y / 230.0, size.x / 400.0)
+  pen.save()
+  paint.block(pen, corner, size, "#1b3a45", rounding: 10.0)
+  pen.clip()
+  draw_line(pen, scene, Camera { origin: corner + xy(size.x * 0.8, size.y - 34.0 * scale), scale })
+  pen.restore()
 }
 
 fn draw_line(pen: Pen, scene: Scene, camera: Camera) {
   pose = scene.pose
-  left = -camera.origin.x / camera.scale
+  left = camera.left()
   paint.placed(pen, camera.origin, camera.scale, 0.0, () => {
-    draw_ordered_box(pen, scene, 15.0 / camera.scale)
+    draw_ordered_box(pen, scene, camera.text_size())
+    guides.draw_footings(pen, scene.forecast.footings, pose, left, camera.text_size())
     machine.draw_stand(pen, pose)
     machine.draw_belt(pen, pose, left)
     machine.draw_spindle(pen, pose.spindle(), pose.turned)
@@ -46,12 +81,20 @@ fn draw_line(pen: Pen, scene: Scene, camera: Camera) {
   })
 }
 
+fn draw_guides(pen: Pen, scene: Scene, camera: Camera) {
+  landing = scene.forecast.landing else return
+  paint.placed(pen, camera.origin, camera.scale, 0.0, () => {
+    guides.draw_arrow(pen, landing, scene.job, scene.pose)
+    guides.draw_tag(pen, landing, scene.pose, camera.left(), camera.text_size())
+  })
+}
+
 fn ordered_radius(scene: Scene) -> F64 { F64(scene.order.box_width) * 5.0 }
 
 // A ring round the spindle shows the box that was ordered.
 fn draw_ordered_box(pen: Pen, scene: Scene, text_size: F64) {
   (center, radius) = (scene.pose.spindle(), ordered_radius(scene))
-  color = if scene.pose.reach <= radius { paint.gold } else { "#ff8787" }
+  color = if scene.pose.reach <= radius { paint.gold } else { guides.warning }
   paint.disc(pen, center, radius, "rgb(8 20 26 / 0.35)")
   paint.dashed(pen, 14.0, () => paint.outline(pen, color, 3.5))
   paint.tag(pen, "{scene.order.box_width} cm box", center.around(radius, 220.0), text_size, color)

@@ -7,6 +7,7 @@ pub type Pen = CanvasRenderingContext2D
 
 pub const ink = "#14262e"
 pub const cream = "#fbf3df"
+pub const mist = "#a9c1c7"
 pub const steel = "#8fa9b0"
 pub const dark_steel = "#48666f"
 pub const gold = "#ffc94d"

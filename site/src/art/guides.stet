@@ -1,0 +1,81 @@
+// The marks that help a player to plan: what's coming, and where on the roll it will land.
+import browser
+import ../forecast { Footing, Landing }
+import ../job { Job }
+import ../mattress { Lump }
+import ./feed { belt_end }
+import ./paint { Pen }
+import ./point { Point, ease, millimeters, xy }
+import ./pose { Pose }
+import ./ribbon { Slice }
+
+pub const warning = "#ff8787"
+
+// The hills stand on a line this far below the belt.
+const ground = 150.0
+const tallest_hill = 105.0
+
+// Under each section of the belt, this draws the side of the roll that the section will lie on.
+pub fn draw_footings(pen: Pen, footings: [Footing], pose: Pose, left: F64, text_size: F64) {
+  shown = footings.filter(footing => left - 10.0 <= pose.x_of(footing.section) <= belt_end)
+  for footing in shown {
+    x = pose.x_of(footing.section)
+    height = millimeters(footing.height)
+    hue = 155.0 * (1.0 - ease(height, 10.0, 90.0))
+    bar = xy(7.0, min(6.0 + height * 0.8, tallest_hill))
+    paint.block(
+      pen,
+      xy(x - 3.5, ground - bar.y),
+      bar,
+      "hsl({hue.to_fixed(0)} 70% 62%)",
+      rounding: 3.0,
+    )
+  }
+
+  if shown.size < 8 { return }
+  caption = xy(belt_end - text_size * 6.0, ground + text_size)
+  paint.words(pen, "what it will lie on", caption, text_size * 0.9, paint.mist)
+}
+
+fn color_of(landing: Landing) -> Str {
+  if landing.onto is none { paint.green } else { warning }
+}
+
+// A lump's tag rides above it. Until the lump is in view, the tag waits at the picture's edge.
+pub fn draw_tag(pen: Pen, landing: Landing, pose: Pose, left: F64, text_size: F64) {
+  x = max(pose.x_of(landing.lump.middle), left + text_size * 8.0)
+  paint.tag(pen, landing.verdict(), xy(x, -205.0), text_size, color_of(landing))
+}
+
+// An arrow turns with the roll, and points at the side where the lump will land.
+pub fn draw_arrow(pen: Pen, landing: Landing, job: Job, pose: Pose) {
+  ahead = (landing.strip - job.roll.strips.size).floor_mod(360)
+  radius = millimeters(job.roll.outline(ahead)) + 8.0
+  degrees = pose.turned - F64(landing.strip)
+  paint.placed(pen, pose.spindle().around(radius, degrees), 1.0, degrees.to_radians(), () => {
+    paint.shape(pen, [xy(0.0, 0.0), xy(-15.0, -24.0), xy(15.0, -24.0)], color_of(landing))
+    paint.disc(pen, xy(0.0, -36.0), 19.0, color_of(landing))
+    paint.disc(pen, xy(0.0, -36.0), 14.0, paint.ink)
+    paint.disc(pen, xy(0.0, -36.0), 11.0, ribbon.colors(landing.lump.stuffing).0)
+  })
+}
+
+// The whole mattress in miniature, with a mark for the roller. What has passed it is dimmed.
+pub fn draw_overview(pen: Pen, job: Job, lumps: [Lump], pose: Pose, corner: Point, width: F64) {
+  scale = width / (F64(job.sections.size) * 10.0)
+  slices = List.filled_by(job.sections.size, i => {
+    under = xy(F64(job.sections.size - i) * 10.0, 0.0)
+    height = millimeters(job.sections[i].height) * 0.15 / scale
+    Slice { along: F64(i), under, over: under - xy(0.0, height), is_dented: job.is_dented(i) }
+  })
+
+  paint.block(pen, corner, xy(width + 24.0, 46.0), paint.ink, rounding: 10.0)
+  foot = corner + xy(12.0, 36.0)
+  paint.placed(pen, foot, scale, 0.0, () => ribbon.draw(pen, slices, lumps))
+  x = width * (1.0 - pose.along / F64(job.sections.size)).clamp(0.0, 1.0)
+  paint.faded(pen, 0.55, () => {
+    paint.block(pen, foot + xy(x, -30.0), xy(width - x + 2.0, 32.0), paint.ink)
+  })
+
+  paint.line(pen, [foot + xy(x, -29.0), foot + xy(x, 3.0)], paint.gold, 3.0)
+}

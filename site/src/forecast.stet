@@ -1,0 +1,80 @@
+// Where the rest of the mattress will land if the player lets go now.
+import ./job { Job }
+import ./mattress { Lump, Stuffing }
+import ./roll { Strip, strips_per_turn }
+
+// How many ticks ahead the forecast looks. The next lump is always closer than this.
+const horizon = 180
+
+// A lump can't be steered once its middle is within this many sections of the roller.
+const too_late = 8
+
+// What a section will lie on. `height` is how far that stands above the roll's lowest side.
+pub data Footing { section: Int, height: Int }
+
+// `strip` is where the lump's middle will be, and `onto` is the lump that it will pile onto.
+pub data Landing { lump: Lump, strip: Int, onto: Stuffing? }
+
+pub fn Landing.verdict(self) -> Text {
+  match @onto {
+    some(stuffing) => "{@lump.stuffing.name} lands on {stuffing.name}!"
+    none => "{@lump.stuffing.name} lands clear"
+  }
+}
+
+pub data Forecast {
+  // These cover the next turn, which lies on what's already wound.
+  footings: List<Footing>,
+  // This is for the next lump that can still be steered.
+  landing: Landing?,
+}
+
+pub fn Forecast.new(job: Job, lumps: [Lump]) -> Forecast {
+  var future = copy job
+  for _ in 0..horizon { future.tick(false) }
+  Forecast { footings: footings(job, future), landing: next_landing(job, future, lumps) }
+}
+
+fn footings(now: Job, future: Job) -> List<Footing> {
+  var lowest = now.roll.outline(0)
+  for ahead in 0..strips_per_turn { lowest = min(lowest, now.roll.outline(ahead)) }
+
+  var found = List<Footing>()
+  laid = now.roll.strips.size
+  for ahead in 0..min(strips_per_turn, future.roll.strips.size - laid) {
+    strip = future.roll.strips[laid + ahead]
+    if found.last()?.section != strip.section {
+      found.push(Footing { section: strip.section, height: strip.inner - lowest })
+    }
+  }
+
+  found
+}
+
+fn next_landing(now: Job, future: Job, lumps: [Lump]) -> Landing? {
+  strips = future.roll.strips
+  lump = try lumps.first_where(it => it.middle > now.position + too_late)
+  strip = try strips.find_where(it => it.section == lump.middle)
+  onto = if is_high(strips, strip) { lump_beneath(strips, strip, lumps) } else { none }
+  Landing { lump, strip, onto }
+}
+
+// Whether a strip lies higher than the half turn on each side of it does, on average. A buried lump
+// does no harm if the player has leveled the roll over it.
+fn is_high(strips: [Strip], index: Int) -> Bool {
+  half_turn = strips_per_turn / 2
+  var total = 0
+  for near in index - half_turn..index + half_turn { total += roll.radius_under(strips, near) }
+  strips[index].inner > total / strips_per_turn
+}
+
+// The outermost lump whose middle two thirds lie somewhere beneath a strip.
+fn lump_beneath(strips: [Strip], index: Int, lumps: [Lump]) -> Stuffing? {
+  for turns in 1..=index / strips_per_turn {
+    section = strips[index - turns * strips_per_turn].section
+    found = lumps.first_where(lump => (section - lump.middle).abs() * 3 <= lump.stuffing.width)
+    if found is some(lump) { return lump.stuffing }
+  }
+
+  none
+}
