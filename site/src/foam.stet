@@ -1,12 +1,12 @@
 // Foam that has been squeezed, and is slowly swelling back.
-import ./units { PerMille, Thickness, between }
+import ./units { PerMillion, Thickness, between, million }
 
 // `relaxed` is the thickness that it would reach in the end.
-pub data Foam { thickness: Thickness, relaxed: Thickness, recovery: PerMille }
+pub data Foam { thickness: Thickness, relaxed: Thickness, recovery: PerMillion }
 
 // Returns the same foam one tick later.
 pub fn Foam.swollen(self) -> Foam {
-  Foam { ..self, thickness: between(@thickness, @relaxed, @recovery, 1000) }
+  Foam { ..self, thickness: between(@thickness, @relaxed, @recovery, million) }
 }
 
 // Returns the foam that's `part` out of `whole` of the way from this to another.
@@ -21,4 +21,4 @@ pub fn Foam.toward(self, other: Foam, part: Int, whole: Int) -> Foam {
   }
 }
 
-expect Foam { thickness: 200, relaxed: 700, recovery: 100 }.swollen().thickness == 250
+expect Foam { thickness: 200, relaxed: 700, recovery: 100_000 }.swollen().thickness == 250

@@ -5,7 +5,7 @@ import ./forecast { Forecast }
 import ./job { Job }
 import ./orders
 
-pub type Phase = ready | winding | paused | finished
+pub type Phase = ready | winding | paused | boxing
 
 // Several things can hold the button at once, and it's down until the last of them lets go.
 pub type Holder = key(name: Text) | pointer(id: Int)
@@ -28,6 +28,9 @@ var was_tapped = false
 var tick_share = 0.0
 var last_pose = Pose(@job)
 live next_pose = Pose(@job)
+
+// How long the scene that follows the winding has been playing.
+pub var scene_seconds = 0.0
 
 pub fn pose() -> Pose { @last_pose.toward(@next_pose, @tick_share) }
 
@@ -77,7 +80,10 @@ task pause_when_away {
 }
 
 pub fn advance(seconds: F64) {
-  if @phase != :winding { return }
+  if @phase == :winding { run_belt(seconds) } else { @scene_seconds += seconds }
+}
+
+fn run_belt(seconds: F64) {
   @tick_share += seconds * F64(@order.sections_per_second)
   while @tick_share >= 1.0 and @phase == :winding {
     @tick_share -= 1.0
@@ -95,5 +101,6 @@ fn tick() {
 fn finish() {
   let_go()
   @last_pose = @next_pose
-  @phase = :finished
+  @phase = :boxing
+  @scene_seconds = 0.0
 }

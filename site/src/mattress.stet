@@ -1,16 +1,16 @@
 // What a mattress is made of. It's a row of sections, each a centimeter long.
-import ./units { PerMille, Thickness, between, cm, mm }
+import ./units { PerMille, PerMillion, Thickness, between, cm, mm }
 
 pub const section_length = 1 * cm
 
 // The width is in sections, and the height and the limit are in millimeters. `Section` explains the
 // other columns.
 pub table Stuffing | width: Int | height: Int | limit: Int | stiffness: Int | recovery: Int {
-  foam             | 0          | 80          | 14         | 72             | 1
+  foam             | 0          | 80          | 14         | 72             | 1000
   padding          | 40         | 125         | 42         | 46             | 0
-  springs          | 32         | 140         | 40         | 78             | 3
-  pillow           | 34         | 175         | 54         | 38             | 2
-  pea              | 20         | 135         | 30         | 330            | 20
+  springs          | 32         | 140         | 40         | 78             | 3000
+  pillow           | 34         | 175         | 54         | 38             | 2000
+  pea              | 20         | 135         | 30         | 330            | 20000
 }
 
 pub data Section {
@@ -22,7 +22,7 @@ pub data Section {
   // How much of a squeeze it pushes back at the roller in one tick.
   stiffness: PerMille,
   // How much of a squeeze it swells back in one tick.
-  recovery: PerMille,
+  recovery: PerMillion,
 } where limit <= height
 
 // A lump's middle is the number of the section at which it's thickest.

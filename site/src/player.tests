@@ -2,8 +2,10 @@
 import test_tabs { BrowserTab, css, open_tab, wait }
 import ./plays
 
+// The window is small, since painting takes most of a test's time.
 pub fn open_game() -> BrowserTab {
   tab = open_tab("/")
+  tab.resize(640, 480)
   tab.set_frame_rate(20)
   wait(130ms)
   tab

@@ -30,7 +30,7 @@ test "a bump shows through the turn that covers it, on its own side only" {
 
 test "the outer turn swells, and the one beneath it doesn't" {
   var roll = Roll()
-  roll.wind_until(720, Foam { thickness: 20 * mm, relaxed: 80 * mm, recovery: 100 })
+  roll.wind_until(720, Foam { thickness: 20 * mm, relaxed: 80 * mm, recovery: 100_000 })
   roll.swell()
   expect roll.strips[200].foam.thickness == 20 * mm
   expect roll.strips[560].foam.thickness == 26 * mm

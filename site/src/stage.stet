@@ -1,13 +1,16 @@
 // The canvas, which is painted afresh for every frame.
 import browser
+import ./art/boxing
 import ./art/factory
 import ./art/paint { Pen }
 import ./art/point { Point, xy }
+import ./boxes
 import ./game
 
-live description = match game.forecast.landing {
-  some(landing) => "The factory. Next: {landing.verdict()}"
-  none => "The factory"
+live description = match (game.phase, game.forecast.landing) {
+  (:boxing, _) => "The roll goes into a {game.box_width} cm {boxes.nickname(game.box_width)}"
+  (_, some(landing)) => "The factory. Next: {landing.verdict()}"
+  (_, none) => "The factory"
 }
 
 pub view Stage() {
@@ -28,13 +31,18 @@ fn animate(canvas: HTMLCanvasElement) {
 }
 
 fn draw(pen: Pen, size: Point, seconds: F64) {
-  factory.draw(pen, size, factory.Scene {
+  scene = factory.Scene {
     order: game.order,
     job: game.job,
     forecast: game.forecast,
     pose: game.pose(),
     seconds,
-  })
+  }
+
+  match game.phase {
+    :ready | :winding | :paused => factory.draw(pen, size, scene)
+    :boxing => boxing.draw(pen, size, scene, game.box_width, game.scene_seconds)
+  }
 }
 
 // Gives the canvas one pixel for each of the screen's, and returns its size in CSS pixels.

@@ -11,6 +11,10 @@ pub type Thickness = Int where 0 < it <= thickest
 // A share of something, in thousandths.
 pub type PerMille = Int where 0 <= it <= 1000
 
+// A share that needs finer steps, in millionths.
+pub const million = 1_000_000
+pub type PerMillion = Int where 0 <= it <= million
+
 // Returns the number that's `part` out of `whole` of the way from one number to another.
 pub fn between(from: Int, to: Int, part: Int, whole: Int) -> Int {
   require 0 <= part <= whole and whole > 0

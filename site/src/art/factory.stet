@@ -30,25 +30,28 @@ fn Camera.left(self) -> F64 { -@origin.x / @scale }
 fn Camera.text_size(self) -> F64 { (@scale * 20.0).clamp(12.0, 15.0) / @scale }
 
 // The camera backs away as the roll grows, to keep all of it in view.
-pub fn camera_for(scene: Scene, size: Point) -> Camera {
+pub fn camera_for(scene: Scene, screen: Point) -> Camera {
+  corner = xy(0.0, close_up_height(screen))
+  size = screen - corner
   pose = scene.pose
   radius = max(pose.reach, ordered_radius(scene))
   (left, right) = (if size.x < size.y * 1.3 { 340.0 } else { 720.0 }, spindle_x + radius + 30.0)
   (above, below) = (290.0, max(pose.depth + pose.reach + 40.0, 200.0 + radius * 0.7))
   scale = min(size.x / (left + right), size.y / (above + below))
   spare = size - xy(left + right, above + below) * scale
-  Camera { origin: xy(left * scale + spare.x * 0.7, above * scale + spare.y * 0.75), scale }
+  Camera {
+    origin: corner + xy(left * scale + spare.x * 0.7, above * scale + spare.y * 0.75),
+    scale,
+  }
 }
 
 pub fn draw(pen: Pen, size: Point, scene: Scene) {
   draw_wall(pen, size)
-  is_tall = size.y > size.x * 1.2
-  taken = if is_tall { size.y * 0.42 } else { 0.0 }
-  var camera = camera_for(scene, size - xy(0.0, taken))
-  camera.origin.y += taken
+  camera = camera_for(scene, size)
   draw_line(pen, scene, camera)
   draw_guides(pen, scene, camera)
-  if is_tall {
+  taken = close_up_height(size)
+  if taken > 0.0 {
     draw_close_up(pen, scene, xy(12.0, 68.0), xy(size.x - 24.0, taken - 68.0))
   }
 
@@ -57,6 +60,10 @@ pub fn draw(pen: Pen, size: Point, scene: Scene) {
 }
 
 // On a tall screen the whole line is small, so the spare room shows the roller from close by.
+fn close_up_height(size: Point) -> F64 {
+  if size.y > size.x * 1.2 { size.y * 0.42 } else { 0.0 }
+}
+
 fn draw_close_up(pen: Pen, scene: Scene, corner: Point, size: Point) {
   scale = min(size.y / 230.0, size.x / 400.0)
   pen.save()
@@ -97,7 +104,13 @@ fn draw_ordered_box(pen: Pen, scene: Scene, text_size: F64) {
   color = if scene.pose.reach <= radius { paint.gold } else { guides.warning }
   paint.disc(pen, center, radius, "rgb(8 20 26 / 0.35)")
   paint.dashed(pen, 14.0, () => paint.outline(pen, color, 3.5))
-  paint.tag(pen, "{scene.order.box_width} cm box", center.around(radius, 220.0), text_size, color)
+  paint.tag(
+    pen,
+    "{scene.order.box_width} cm box",
+    center.around(radius + text_size * 2.4, 235.0),
+    text_size,
+    color,
+  )
 }
 
 pub fn draw_wall(pen: Pen, size: Point) {

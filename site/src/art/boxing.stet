@@ -1,0 +1,70 @@
+// The finished roll is lifted off its stand, smaller and smaller boxes are tried, and the lid goes
+// on.
+import browser
+import ../boxes
+import ./factory { Scene }
+import ./hatbox
+import ./machine
+import ./paint { Pen }
+import ./point { Point, ease, millimeters, mix, xy }
+import ./ribbon
+
+// These are the times, in seconds, at which each part ends.
+const lifted = 0.7
+const fitted = 1.7
+const admired = 3.0
+const closed = 3.5
+pub const duration = 4.6
+
+const boxes_tried = 8.0
+
+pub fn draw(pen: Pen, size: Point, scene: Scene, box_width: Int, seconds: F64) {
+  factory.draw_wall(pen, size)
+  lift = ease(seconds, 0.0, lifted)
+  camera = factory.camera_for(scene, size)
+  center = (camera.origin + scene.pose.spindle() * camera.scale).toward(size / 2.0, lift)
+  scale = mix(camera.scale, min(size.x, size.y) * 0.38 / (F64(box_width) * 5.0), lift)
+
+  steps_left = (boxes_tried * (1.0 - ease(seconds, lifted, fitted))).round().to_int_clamped()
+  tried_width = box_width + 2 * steps_left
+  radius = F64(tried_width) * 5.0 * scale
+  paint.faded(pen, lift, () => paint.placed(pen, center, radius, 0.0, () => hatbox.draw_open(pen)))
+  paint.placed(pen, center, scale, 0.0, () => draw_roll(pen, scene, fitted < seconds < admired))
+  if lifted < seconds < admired {
+    paint.tag(
+      pen,
+      "The spindle stands on a peg in the middle",
+      xy(size.x / 2.0, 26.0),
+      14.0,
+      paint.cream,
+    )
+    paint.tag(pen, "{tried_width} cm", xy(center.x, center.y + radius * 1.04), 20.0, paint.gold)
+  }
+
+  lid = center - xy(0.0, size.y * 1.1 * (1.0 - ease(seconds, admired, closed)))
+  draw_lid(pen, lid, radius, scene.order.name, box_width)
+}
+
+fn draw_roll(pen: Pen, scene: Scene, is_fitted: Bool) {
+  (strips, turned) = (scene.job.roll.strips, scene.pose.turned)
+  machine.draw_spindle(pen, Point {}, turned)
+  slices = ribbon.wound(strips, Point {}, turned, section => scene.job.is_dented(section))
+  ribbon.draw(pen, slices, scene.order.lumps)
+
+  // The point that rules out a smaller box is circled.
+  reach = scene.job.roll.reach()
+  if is_fitted and strips.find_where(strip => strip.outer() == reach) is some(farthest) {
+    place = Point {}.around(millimeters(reach), turned - F64(farthest))
+    paint.ring(pen, place, 26.0, paint.ink, 9.0)
+    paint.ring(pen, place, 26.0, paint.gold, 5.0)
+  }
+}
+
+fn draw_lid(pen: Pen, center: Point, radius: F64, name: Str, box_width: Int) {
+  paint.placed(pen, center, radius, 0.0, () => hatbox.draw_lid_from_above(pen))
+  paint.placed(pen, center, radius / 100.0, -0.08, () => {
+    paint.words(pen, "For {name}", xy(0.0, -26.0), 9.0, paint.dark_steel)
+    paint.words(pen, "{box_width} cm", xy(0.0, 0.0), 26.0, paint.ink)
+    paint.words(pen, boxes.nickname(box_width), xy(0.0, 25.0), 11.0, paint.ink)
+  })
+}
