@@ -71,6 +71,29 @@ h1 { margin: 0; font-size: 1.35rem; white-space: nowrap }
 .ticket .hint { padding-top: 0.5rem; border-top: 2px dashed #d9c9a3; font-size: 0.9rem }
 .limit { color: #c92a2a }
 
+.review {
+  inset: 1rem 0 auto;
+  width: min(34rem, 100% - 1.5rem);
+  margin-inline: auto;
+  animation: drop-in 350ms ease-out;
+}
+
+.review header { display: flex; flex-wrap: wrap; align-items: center; justify-content: space-between }
+.review .stars { font-size: 1.6rem }
+.review q { font-size: 1.05rem }
+.review dl { display: grid; grid-template-columns: 1fr 1fr; gap: 0.6rem; margin: 0.4rem 0 0 }
+.review dl > div { padding: 0.5rem 0.75rem; border-radius: 8px; background: #d5efd9 }
+.review dl > .costly { background: #ffdcd2 }
+.review :is(dt, small) { font-size: 0.8rem; color: #3f5860 }
+.review dd { display: grid; margin: 0; color: var(--ink) }
+
+.stars { display: inline-flex; color: rgb(130 140 140 / 0.45) }
+.stars span { display: flex }
+.stars svg { width: 1em; height: 1em; fill: currentColor }
+.stars .earned { color: #f5a800 }
+
+@keyframes drop-in { from { translate: 0 -2rem; opacity: 0 } }
+
 .notice {
   position: absolute;
   inset: 0;
@@ -91,6 +114,10 @@ h1 { margin: 0; font-size: 1.35rem; white-space: nowrap }
   gap: 0.5rem 2rem;
   padding: 0.7rem 1rem 0.9rem;
 }
+
+.afterward { display: flex; align-items: center; justify-content: center; gap: 1rem; height: 5rem; padding: 0 1rem }
+.afterward button { height: 3rem; padding-inline: 1.5rem; border-radius: 2rem; font-size: 1.05rem }
+.afterward .skip { margin-inline-start: auto }
 
 .heat { justify-self: end; width: min(16rem, 100%) }
 .heat span, .figures dt { font-size: 0.8rem; font-weight: 400; white-space: nowrap }
@@ -126,5 +153,6 @@ h1 { margin: 0; font-size: 1.35rem; white-space: nowrap }
 }
 
 @media (orientation: portrait) {
+  .review dl { grid-template-columns: 1fr }
   .ticket { inset: 4.25rem auto auto 0.75rem; width: min(29rem, 100% - 1.5rem); rotate: none }
 }

@@ -2,6 +2,7 @@
 import icons { Icon }
 import ./controls { Controls, Pressable }
 import ./game
+import ./review_card { ReviewCard }
 import ./stage { Stage }
 
 view Page() {
@@ -15,6 +16,9 @@ view Page() {
       match game.phase {
         :ready => <Ticket/>
         :paused => <p class="notice" role="status">"Paused"</p>
+        :reviewed => if (game.sent, game.review) is (some(sent), some(review)) {
+          <ReviewCard sent={sent} review={review}/>
+        }
         else => {}
       }
     </div>
@@ -25,8 +29,11 @@ view Page() {
 fn key_down(event: KeyEvent) {
   if event.ctrl or event.meta or event.alt { return }
 
-  // Space works the roller wherever the focus is, so it mustn't also press a button or scroll.
-  if event.key == " " { event.prevent_default() }
+  // A key that's still down from the winding mustn't press a button that appears afterward.
+  if is_for_roller(event) or (event.repeat and event.key is " " | "Enter") {
+    event.prevent_default()
+  }
+
   if event.repeat { return }
   match event.key {
     " " => game.hold(:key(" "))
@@ -37,9 +44,12 @@ fn key_down(event: KeyEvent) {
 }
 
 fn key_up(event: KeyEvent) {
-  if event.key == " " { event.prevent_default() }
+  if is_for_roller(event) { event.prevent_default() }
   game.release(:key(event.key))
 }
+
+// Until the review, Space works the roller wherever the focus is, and doesn't press other buttons.
+fn is_for_roller(event: KeyEvent) -> Bool { event.key == " " and game.phase != :reviewed }
 
 view Toolbar() {
   live is_paused = game.phase == :paused

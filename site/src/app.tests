@@ -1,8 +1,5 @@
 import test_tabs { css, wait }
 import ./player { heat, hold_for, open_game, start, text, wait_ticks }
-import ./boxes
-import ./orders
-import ./plays
 
 with test_tabs
 
@@ -132,15 +129,4 @@ test "the picture warns of a lump that will land on another" {
   expect tab.name_of(css("canvas")) == "The factory. Next: pillow lands clear"
   player.play(tab, "###.".repeat(12))
   expect tab.name_of(css("canvas")) == "The factory. Next: pillow lands on pillow!"
-}
-
-test "the finished roll is boxed, and pressing no longer does anything" {
-  set_time_limit(120s)
-  tab = open_game()
-  player.play(tab, plays.five_star(:dachshund))
-  wait_ticks(36)
-  expect boxes.smallest_for(plays.played(orders.book[0], plays.five_star(:dachshund)).roll) == 50
-  expect tab.name_of(css("canvas")) == "The roll goes into a 50 cm cake box"
-  tab.key_down("space")
-  expect tab.count(css(down)) == 0 and text(tab, ".figures dd") == "50 cm|56 cm|0 cm"
 }

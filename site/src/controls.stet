@@ -18,11 +18,22 @@ pub view Pressable(children: view(), ...div) {
 }
 
 pub view Controls() {
-  <footer class="controls">
-    <HeatGauge/>
-    <Pressable class="big-button"><SqueezeButton/></Pressable>
-    <Figures/>
-  </footer>
+  if game.is_on_belt {
+    <footer class="controls">
+      <HeatGauge/>
+      <Pressable class="big-button"><SqueezeButton/></Pressable>
+      <Figures/>
+    </footer>
+  } else {
+    <footer class="afterward">
+      if game.phase == :reviewed {
+        <button autofocus on.click={game.restart()}>"Try again"</button>
+      } else {
+        // It's off to the side, so that a last tap meant for the big button can't land on it.
+        <button class="ghost skip" on.click={game.skip_to_review()}>"Skip"</button>
+      }
+    </footer>
+  }
 }
 
 view HeatGauge() {

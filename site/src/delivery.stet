@@ -82,6 +82,8 @@ pub fn Review.remark(self, customer: Customer) -> Str {
     (1, 0) => "Heavenly. The box only just stuck in the door."
     (_, 0) => "Very comfortable. We had to take the roof off to get it in."
     (1, 1) => "A bit big and a bit bumpy, but I've slept on worse."
+    (1, _) => "Nearly the right box. Was it run over on the way?"
+    (_, 1) => "An enormous box, and it still arrived with a dent."
     else => "It came in a huge box, and it's shaped like a mountain range."
   }
 }

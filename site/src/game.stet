@@ -1,11 +1,14 @@
 // The state of the game, and what the player can do to it.
+import ./art/boxing
 import ./art/pose { Pose }
+import ./art/unboxing
 import ./boxes
+import ./delivery { Delivery }
 import ./forecast { Forecast }
 import ./job { Job }
 import ./orders
 
-pub type Phase = ready | winding | paused | boxing
+pub type Phase = ready | winding | paused | boxing | opening | reviewed
 
 // Several things can hold the button at once, and it's down until the last of them lets go.
 pub type Holder = key(name: Text) | pointer(id: Int)
@@ -17,6 +20,9 @@ pub var phase = Phase.ready
 pub var job = Job(orders.book[0].sections())
 pub live box_width = boxes.smallest_for(@job.roll)
 pub live forecast = Forecast(@job, @order.lumps)
+
+pub live sent: Delivery? = if @job.is_finished() { Delivery(@job) } else { none }
+pub live review = @sent.map(it => delivery.review(it.box_width, @order.box_width, it.dent_count))
 
 var holders = Set<Holder>()
 pub live is_held = not @holders.is_empty()
@@ -80,7 +86,24 @@ task pause_when_away {
 }
 
 pub fn advance(seconds: F64) {
-  if @phase == :winding { run_belt(seconds) } else { @scene_seconds += seconds }
+  @scene_seconds += seconds
+  match @phase {
+    :winding => run_belt(seconds)
+    :boxing if @scene_seconds >= boxing.duration => begin_scene(:opening)
+    :opening if @scene_seconds >= unboxing.duration => @phase = :reviewed
+    else => return
+  }
+}
+
+fn begin_scene(next: Phase) {
+  @phase = next
+  @scene_seconds = 0.0
+}
+
+pub fn skip_to_review() {
+  if @phase is not (:boxing | :opening) { return }
+  @phase = :reviewed
+  @scene_seconds = unboxing.duration
 }
 
 fn run_belt(seconds: F64) {
@@ -101,6 +124,5 @@ fn tick() {
 fn finish() {
   let_go()
   @last_pose = @next_pose
-  @phase = :boxing
-  @scene_seconds = 0.0
+  begin_scene(:boxing)
 }

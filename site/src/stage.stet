@@ -1,14 +1,18 @@
 // The canvas, which is painted afresh for every frame.
 import browser
+import ./art/animal { Mood }
 import ./art/boxing
 import ./art/factory
 import ./art/paint { Pen }
 import ./art/point { Point, xy }
+import ./art/unboxing
 import ./boxes
 import ./game
 
 live description = match (game.phase, game.forecast.landing) {
   (:boxing, _) => "The roll goes into a {game.box_width} cm {boxes.nickname(game.box_width)}"
+  (:opening, _) => "{game.order.name} opens the box"
+  (:reviewed, _) => "{game.order.name} lies on the mattress"
   (_, some(landing)) => "The factory. Next: {landing.verdict()}"
   (_, none) => "The factory"
 }
@@ -42,7 +46,26 @@ fn draw(pen: Pen, size: Point, seconds: F64) {
   match game.phase {
     :ready | :winding | :paused => factory.draw(pen, size, scene)
     :boxing => boxing.draw(pen, size, scene, game.box_width, game.scene_seconds)
+    :opening | :reviewed => draw_bedroom(pen, size)
   }
+}
+
+fn draw_bedroom(pen: Pen, size: Point) {
+  (some(delivery), some(review)) = (game.sent, game.review) else return
+  mood = mood_for(review.stars)
+  unboxing.draw(pen, size, unboxing.Scene {
+    order: game.order,
+    job: game.job,
+    delivery,
+    mood,
+    seconds: game.scene_seconds,
+  })
+}
+
+table mood_for(stars: Int) -> Mood {
+  4..  => :asleep
+  3    => :uneasy
+  else => :cross
 }
 
 // Gives the canvas one pixel for each of the screen's, and returns its size in CSS pixels.

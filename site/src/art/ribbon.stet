@@ -12,7 +12,7 @@ pub data Slice { along: F64, under: Point, over: Point, is_dented: Bool }
 fn Slice.at(self, height: F64) -> Point { @under.toward(@over, height) }
 
 const ticking = "#7fb2d9"
-const dent_color = "#c2255c"
+pub const dent_color = "#c2255c"
 
 // The slices of a roll round a center. Its first strip is `turned` degrees clockwise from the top.
 pub fn wound(

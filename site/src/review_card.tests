@@ -1,0 +1,68 @@
+import test_tabs { BrowserTab, TestColor, css, wait }
+import ./orders
+import ./player { open_game, text, wait_ticks }
+import ./plays
+
+with test_tabs
+
+// Plays the first order, and waits until its last section is on the spindle.
+fn wind(tab: BrowserTab, play: Str) {
+  player.play(tab, play)
+  wait_ticks(320 + 36 - play.size * plays.sections_per_beat)
+}
+
+// The color at the middle of the bed's frame, under a section of the first order. At 640 by 480 the
+// canvas is 352 high, which makes a unit 0.55 pixels, and the bed 838 units long from 254.
+fn frame_under(tab: BrowserTab, section: Int) -> TestColor {
+  x = 254.0 + 838.0 * (1.0 - (F64(section) + 0.5) / 320.0)
+  tab.color_at(css("canvas"), x * 0.55, 352.0 - 134.0 * 0.55)
+}
+
+test "a well packed mattress is boxed, opened and given five stars" {
+  set_time_limit(180s)
+  play = plays.five_star(:dachshund)
+  expect Delivery(plays.played(orders.book[0], play)).box_width == 50
+
+  tab = open_game()
+  wind(tab, play)
+  expect tab.name_of(css("canvas")) == "The roll goes into a 50 cm cake box"
+
+  // Space does nothing now, and holding it doesn't press a button that appears later.
+  tab.key_down("space")
+  tab.set_frame_rate(10)
+  wait(5s)
+  expect tab.name_of(css("canvas")) == "Frank opens the box" and tab.count(css(".review")) == 0
+  wait(7s)
+  tab.key_repeat("space")
+  tab.key_up("space")
+
+  expect tab.name_of(css(".review .stars")) == "5 of 5 stars"
+    and tab.count(css(".review .earned")) == 5
+  expect text(tab, ".review dt") == "The box|The mattress"
+  expect text(tab, ".review b") == "50 cm cake box|100% sprang back"
+  expect text(tab, ".review dd small") == "6 cm smaller than ordered|Not one dent"
+}
+
+test "a careless one loses stars, and the bed shows just where it was dented" {
+  set_time_limit(180s)
+
+  // The second press lasts 40 ticks from section 40, and so dents sections 72 to 79.
+  play = "#" + ".".repeat(9) + "#".repeat(10)
+  expect Delivery(plays.played(orders.book[0], play)).box_width == 68
+
+  tab = open_game()
+  wind(tab, play)
+  tab.click("Skip")
+  wait(200ms)
+  expect tab.name_of(css(".review .stars")) == "2 of 5 stars"
+  expect text(tab, ".review dt") == "The box: −2 stars|The mattress: −1 star"
+  expect text(tab, ".review b") == "68 cm drum case|97% sprang back"
+  expect text(tab, ".review dd small") == "12 cm bigger than ordered|8 cm stayed dented"
+
+  dent = TestColor { r: 194, g: 37, b: 92, a: 255 }
+  expect [69, 73, 78, 82, 244].map(i => frame_under(tab, i) == dent)
+    == [false, true, true, false, false]
+
+  tab.click("Try again")
+  expect tab.is_visible("Hold to start") and text(tab, ".figures dd") == "12 cm|56 cm|0 cm"
+}
