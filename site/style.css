@@ -28,7 +28,25 @@ body { margin: 0; background: var(--ink) }
 .game > header { display: flex; align-items: center; gap: 1rem; padding: 0.5rem 1rem }
 h1 { margin: 0; font-size: 1.35rem; white-space: nowrap }
 
-.toolbar { display: flex; margin-inline-start: auto }
+.toolbar { display: flex }
+.order-book { display: flex; flex: 1; justify-content: center; gap: 0.25rem }
+
+.order-book button {
+  display: grid;
+  grid-template-columns: auto auto;
+  align-items: center;
+  gap: 0 0.45rem;
+  padding: 0.3rem 0.6rem;
+  border-radius: 10px;
+  font-size: 0.8rem;
+  white-space: nowrap;
+}
+
+.order-book button:hover { background: var(--slate) }
+.order-book [aria-current="true"] { background: var(--slate); box-shadow: inset 0 -3px 0 var(--gold) }
+.order-book .portrait { grid-row: span 2; font-size: 1.5rem }
+.order-book .stars { font-size: 0.65rem }
+
 .bad { color: var(--bad) }
 
 /* The picture, and what lies over it */
@@ -78,8 +96,9 @@ h1 { margin: 0; font-size: 1.35rem; white-space: nowrap }
   animation: drop-in 350ms ease-out;
 }
 
-.review header { display: flex; flex-wrap: wrap; align-items: center; justify-content: space-between }
-.review .stars { font-size: 1.6rem }
+.review header { display: flex; flex-wrap: wrap; align-items: center; gap: 0.25rem 0.75rem }
+.review .stars { margin-inline-start: auto; font-size: 1.6rem }
+.new-best { padding: 0.1rem 0.6rem; border-radius: 1rem; font-size: 0.8rem; font-weight: 700; background: var(--gold) }
 .review q { font-size: 1.05rem }
 .review dl { display: grid; grid-template-columns: 1fr 1fr; gap: 0.6rem; margin: 0.4rem 0 0 }
 .review dl > div { padding: 0.5rem 0.75rem; border-radius: 8px; background: #d5efd9 }
@@ -145,7 +164,17 @@ h1 { margin: 0; font-size: 1.35rem; white-space: nowrap }
 .figures { display: flex; gap: 1.75rem; margin: 0 }
 .figures dd { margin: 0; font-size: 1.35rem; font-weight: 700; white-space: nowrap }
 
+@media (width < 1180px) {
+  .order-book button { grid-template-columns: auto; justify-items: center; padding: 0.1rem 0.3rem 0.35rem }
+  .order-book .portrait { grid-row: auto; font-size: 1.15rem }
+  .order-book .name { display: none }
+  .order-book .stars { font-size: 0.55rem }
+}
+
 @media (width < 760px) {
+  .game > header { flex-wrap: wrap; justify-content: space-between; gap: 0; padding: 0.25rem 0.75rem }
+  h1 { font-size: 1.1rem }
+  .order-book { order: 1; flex-basis: 100%; justify-content: space-between; gap: 0 }
   .controls { grid-template-columns: minmax(0, 1fr) auto; gap: 0.5rem 1rem }
   .big-button { grid-area: 2 / 1 / 3 / 3 }
   .figures { gap: 0.9rem }
@@ -155,4 +184,25 @@ h1 { margin: 0; font-size: 1.35rem; white-space: nowrap }
 @media (orientation: portrait) {
   .review dl { grid-template-columns: 1fr }
   .ticket { inset: 4.25rem auto auto 0.75rem; width: min(29rem, 100% - 1.5rem); rotate: none }
+}
+
+/* A phone on its side has no height to spare. */
+@media (height < 540px) {
+  .game > header { flex-wrap: nowrap; gap: 0.75rem; padding-block: 0.1rem }
+  .order-book { order: 0; flex-basis: auto; justify-content: center }
+  .controls { grid-template-columns: 1fr minmax(11rem, 16rem) auto; gap: 1rem; padding-block: 0.3rem 0.5rem }
+  .big-button { grid-area: auto }
+  .big-button button, .afterward button { height: 2.5rem; font-size: 1rem }
+  .figures dd { font-size: 1rem }
+  .afterward { height: 3.4rem }
+  .paper { gap: 0.1rem; padding: 0.4rem 0.75rem }
+  .paper :is(h2, q, p, b), .ticket .hint { font-size: 0.8rem }
+  .ticket { inset: auto auto 0.4rem 0.5rem; width: min(29rem, 55%) }
+  .ticket q { display: none }
+  .ticket .hint { padding-top: 0.2rem }
+  .review { top: 0.4rem; width: min(44rem, 100% - 1.5rem) }
+  .review .stars { font-size: 1.1rem }
+  .review dl { margin: 0 }
+  .review dl > div { padding: 0.1rem 0.5rem }
+  .review dd { display: flex; flex-wrap: wrap; gap: 0 0.5rem }
 }

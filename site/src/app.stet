@@ -2,6 +2,7 @@
 import icons { Icon }
 import ./controls { Controls, Pressable }
 import ./game
+import ./order_book { OrderBook, Ticket }
 import ./review_card { ReviewCard }
 import ./stage { Stage }
 
@@ -9,6 +10,7 @@ view Page() {
   <main class="game dark" on.keydown={key_down(event)} on.keyup={key_up(event)}>
     <header>
       <h1>"Mattress in a Box"</h1>
+      <OrderBook/>
       <Toolbar/>
     </header>
     <div class="stage">
@@ -67,20 +69,4 @@ view Toolbar() {
       <Icon name={icons.rotate_ccw}/>
     </button>
   </div>
-}
-
-view Ticket() {
-  live order = game.order
-
-  <section class="ticket paper" aria-label="The order">
-    <h2>"{@order.name} the {@order.customer.name}"</h2>
-    <q>{@order.request}</q>
-    <p class="task">
-      "Get {(F64(@order.length) / 100.0).to_fixed(1)} m of mattress into a {@order.box_width} cm box."
-    </p>
-    <p class="hint">
-      "Hold "<kbd>"Space"</kbd>" or press anywhere to squeeze. Let go before the "
-      <b class="limit">"red line"</b>", and keep the lumps from piling up."
-    </p>
-  </section>
 }

@@ -27,12 +27,30 @@ pub view Controls() {
   } else {
     <footer class="afterward">
       if game.phase == :reviewed {
-        <button autofocus on.click={game.restart()}>"Try again"</button>
+        <WhatNext/>
       } else {
         // It's off to the side, so that a last tap meant for the big button can't land on it.
         <button class="ghost skip" on.click={game.skip_to_review()}>"Skip"</button>
       }
     </footer>
+  }
+}
+
+// The suggested button moves on after a good review, and otherwise tries again.
+view WhatNext() {
+  live moves_on = game.next_order is not none and (game.review?.stars else 0) >= 4
+
+  <button class.primary={not @moves_on} autofocus={not @moves_on} on.click={game.restart()}>
+    "Try again"
+  </button>
+  if game.next_order is some(next) {
+    <button
+      class.primary={@moves_on}
+      autofocus={@moves_on}
+      on.click={game.start_order(game.order_number + 1)}
+    >
+      "Next: {next.name}"
+    </button>
   }
 }
 

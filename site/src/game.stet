@@ -1,12 +1,14 @@
 // The state of the game, and what the player can do to it.
+import storage
 import ./art/boxing
 import ./art/pose { Pose }
 import ./art/unboxing
+import ./bests { Bests, Score }
 import ./boxes
 import ./delivery { Delivery }
 import ./forecast { Forecast }
 import ./job { Job }
-import ./orders
+import ./orders { Order }
 
 pub type Phase = ready | winding | paused | boxing | opening | reviewed
 
@@ -23,6 +25,13 @@ pub live forecast = Forecast(@job, @order.lumps)
 
 pub live sent: Delivery? = if @job.is_finished() { Delivery(@job) } else { none }
 pub live review = @sent.map(it => delivery.review(it.box_width, @order.box_width, it.dent_count))
+
+live saved_bests = storage.slot("bests", Bests {})
+
+// Whether the mattress that was just finished beat an earlier one.
+pub var is_new_best = false
+
+pub fn best_for(wanted: Order) -> Score? { @saved_bests.value.scores.get(wanted.customer.name) }
 
 var holders = Set<Holder>()
 pub live is_held = not @holders.is_empty()
@@ -50,6 +59,8 @@ pub fn start_order(number: Int) {
 }
 
 pub fn restart() { start_order(@order_number) }
+
+pub live next_order = orders.book.get(@order_number + 1)
 
 pub live is_on_belt = @phase is :ready | :winding | :paused
 
@@ -125,4 +136,19 @@ fn finish() {
   let_go()
   @last_pose = @next_pose
   begin_scene(:boxing)
+  save_score()
+}
+
+// The score is saved at once, so that it isn't lost if the player leaves before the review.
+fn save_score() {
+  (some(finished), some(verdict)) = (@sent, @review) else panic("the job isn't finished")
+  score = Score {
+    stars: verdict.stars,
+    box_width: finished.box_width,
+    dent_count: finished.dent_count,
+  }
+
+  customer = @order.customer.name
+  @is_new_best = best_for(@order) is some(best) and score.beats(best)
+  @saved_bests.change(it => it.record(customer, score))
 }

@@ -16,7 +16,11 @@ pub view ReviewCard(sent: Delivery, review: Review) {
   live order = game.order
 
   <section class="review paper" role="status" aria-label="The review">
-    <header><h2>"{@order.name} says"</h2><StarRow count={review.stars}/></header>
+    <header>
+      <h2>"{@order.name} says"</h2>
+      if game.is_new_best { <span class="new-best">"New best"</span> }
+      <StarRow count={review.stars}/>
+    </header>
     <q>{review.remark(@order.customer)}</q>
     <dl>
       <Finding title="The box" stars_lost={review.lost_to_box}>

@@ -5,17 +5,20 @@ import ./plays
 
 with test_tabs
 
+const four_stars = `{"scores":{"dachshund":{"stars":4,"box_width":60,"dent_count":0}}}`
+
 // Plays the first order, and waits until its last section is on the spindle.
 fn wind(tab: BrowserTab, play: Str) {
   player.play(tab, play)
   wait_ticks(320 + 36 - play.size * plays.sections_per_beat)
 }
 
-// The color at the middle of the bed's frame, under a section of the first order. At 640 by 480 the
-// canvas is 352 high, which makes a unit 0.55 pixels, and the bed 838 units long from 254.
+// The color at the middle of the bed's frame, under a section of the first order. The room is 640
+// units high, and the bed takes 72% of its width, with 78% of the rest to its left.
 fn frame_under(tab: BrowserTab, section: Int) -> TestColor {
-  x = 254.0 + 838.0 * (1.0 - (F64(section) + 0.5) / 320.0)
-  tab.color_at(css("canvas"), x * 0.55, 352.0 - 134.0 * 0.55)
+  canvas = tab.bounding_box(css("canvas"))
+  x = canvas.width * (0.28 * 0.78 + 0.72 * (1.0 - (F64(section) + 0.5) / 320.0))
+  tab.color_at(css("canvas"), x, canvas.height * (1.0 - 134.0 / 640.0))
 }
 
 test "a well packed mattress is boxed, opened and given five stars" {
@@ -24,6 +27,7 @@ test "a well packed mattress is boxed, opened and given five stars" {
   expect Delivery(plays.played(orders.book[0], play)).box_width == 50
 
   tab = open_game()
+  tab.store(:local, "bests", four_stars)
   wind(tab, play)
   expect tab.name_of(css("canvas")) == "The roll goes into a 50 cm cake box"
 
@@ -41,6 +45,12 @@ test "a well packed mattress is boxed, opened and given five stars" {
   expect text(tab, ".review dt") == "The box|The mattress"
   expect text(tab, ".review b") == "50 cm cake box|100% sprang back"
   expect text(tab, ".review dd small") == "6 cm smaller than ordered|Not one dent"
+  expect tab.count(css(".new-best")) == 1
+
+  tab.press("space")
+  expect text(tab, ".ticket h2") == "Marmalade the cat" and tab.is_visible("Hold to start")
+  tab.reload()
+  expect text(tab, ".best") == "Your best: 5 stars, for a 50 cm box with 0 cm dented."
 }
 
 test "a careless one loses stars, and the bed shows just where it was dented" {
@@ -51,6 +61,7 @@ test "a careless one loses stars, and the bed shows just where it was dented" {
   expect Delivery(plays.played(orders.book[0], play)).box_width == 68
 
   tab = open_game()
+  tab.store(:local, "bests", four_stars)
   wind(tab, play)
   tab.click("Skip")
   wait(200ms)
@@ -63,6 +74,8 @@ test "a careless one loses stars, and the bed shows just where it was dented" {
   expect [69, 73, 78, 82, 244].map(i => frame_under(tab, i) == dent)
     == [false, true, true, false, false]
 
+  expect tab.count(css(".new-best")) == 0 and tab.is_focused("Try again")
   tab.click("Try again")
+  expect text(tab, ".best") == "Your best: 4 stars, for a 60 cm box with 0 cm dented."
   expect tab.is_visible("Hold to start") and text(tab, ".figures dd") == "12 cm|56 cm|0 cm"
 }

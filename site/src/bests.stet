@@ -1,0 +1,38 @@
+// The best that the player has done for each customer, as it's kept in the browser.
+import json { Json }
+import ./delivery { Stars }
+
+pub data Score { stars: Stars, box_width: Int, dent_count: Int }
+pub Score is Json
+
+// More stars win, then a smaller box, and then fewer dents.
+pub fn Score.beats(self, other: Score) -> Bool {
+  if @stars != other.stars { return @stars > other.stars }
+  (@box_width, @dent_count) < (other.box_width, other.dent_count)
+}
+
+pub data Bests { scores: Map<Text, Score> = Map() }
+pub Bests is Json
+
+pub fn Bests.record(edit self, customer: Str, score: Score) {
+  // Playing never costs a star, for this customer or any other.
+  claim every name, before in old @scores {
+    @scores.get(name) is some(after) and after.stars >= before.stars
+  }
+
+  claim @scores.get(customer) is some(best) and not score.beats(best)
+
+  if @scores.get(customer) is some(best) and not score.beats(best) { return }
+  @scores[customer] = score
+}
+
+test "a tie on stars goes to the smaller box, and a smaller box never outweighs a star" {
+  var bests = Bests {}
+  for (stars, box_width, dent_count) in [
+    (4, 60, 0), (4, 54, 9), (4, 54, 3), (3, 46, 30), (4, 56, 1),
+  ] {
+    bests.record("cat", Score { stars, box_width, dent_count })
+  }
+
+  expect bests.scores.values() == [Score { stars: 4, box_width: 54, dent_count: 3 }]
+}

@@ -1,0 +1,51 @@
+// The row of customers along the top, and the ticket for the one who's chosen.
+import ./game
+import ./orders { Customer }
+import ./review_card { StarRow }
+
+table portrait(customer: Customer) -> Str {
+  :dachshund => "🐕"
+  :cat       => "🐈"
+  :python    => "🐍"
+  :giraffe   => "🦒"
+  :crocodile => "🐊"
+  :dragon    => "🐉"
+}
+
+pub view OrderBook() {
+  <nav class="order-book" aria-label="Orders">
+    for number, order in orders.book key number {
+      <button
+        class="plain"
+        aria-label={order.name}
+        aria-current={number == game.order_number}
+        on.click={game.start_order(number)}
+      >
+        <span class="portrait">{portrait(order.customer)}</span>
+        <span class="name">{order.name}</span>
+        <StarRow count={game.best_for(order)?.stars else 0}/>
+      </button>
+    }
+  </nav>
+}
+
+pub view Ticket() {
+  live order = game.order
+  live meters = (F64(@order.length) / 100.0).to_fixed(1)
+
+  <section class="ticket paper" aria-label="The order">
+    <h2>"{@order.name} the {@order.customer.name}"</h2>
+    <q>{@order.request}</q>
+    <p class="task">"Get {@meters} m of mattress into a {@order.box_width} cm box."</p>
+    if game.best_for(@order) is some(best) {
+      <p class="hint best">
+        "Your best: {best.stars.with_noun("star", "stars")}, for a {best.box_width} cm box with {best.dent_count} cm dented."
+      </p>
+    } else {
+      <p class="hint">
+        "Hold "<kbd>"Space"</kbd>" or press anywhere to squeeze. Let go before the "
+        <b class="limit">"red line"</b>", and keep the lumps from piling up."
+      </p>
+    }
+  </section>
+}

@@ -1,0 +1,40 @@
+import test_tabs { css, wait }
+import ./player { heat, open_game, text }
+
+with test_tabs
+
+test "choosing a customer in the middle of a job brings their mattress, which waits" {
+  tab = open_game()
+  tab.key_down("space")
+  wait(3s)
+  tab.click("Gloria")
+  wait(1s)
+  expect text(tab, ".ticket .task") == "Get 4.8 m of mattress into a 68 cm box."
+  expect text(tab, ".figures dd") == "12 cm|68 cm|0 cm" and heat(tab) == 0
+  expect tab.name_of(css("[aria-current=true]")) == "Gloria"
+
+  // Her button still has the focus, but Space starts the belt and doesn't choose her again.
+  tab.key_up("space")
+  tab.press("space")
+  expect tab.is_visible("Hold to squeeze")
+}
+
+test "each customer shows their own saved stars, and damaged data shows none" {
+  tab = open_game()
+  tab.store(:local, "bests", `{"scores":{"python":{"stars":3,"box_width":66,"dent_count":7}}}`)
+  expect tab.count(css(".order-book .earned")) == 3
+  expect tab.count(css("[aria-label=Monty] .earned")) == 3
+  tab.click("Monty")
+  expect text(tab, ".best") == "Your best: 3 stars, for a 66 cm box with 7 cm dented."
+
+  tab.store(:local, "bests", `{"scores":{"python":{"stars":99}}}`)
+  tab.reload()
+  expect tab.count(css(".order-book .earned")) == 0 and tab.is_visible("Hold to start")
+}
+
+test "the page fits a phone" {
+  tab = open_game()
+  tab.resize(340, 640)
+  button = tab.bounding_box(css("#squeeze"))
+  expect not tab.overflows_horizontally(css("html")) and button.y + button.height <= 640.0
+}
