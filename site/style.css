@@ -81,7 +81,6 @@ h1 { margin: 0; font-size: 1.35rem; white-space: nowrap }
 .ticket {
   inset: auto auto 1.25rem 1.25rem;
   width: min(29rem, 100% - 2.5rem);
-  rotate: -0.8deg;
   pointer-events: none;
 }
 
@@ -183,7 +182,7 @@ h1 { margin: 0; font-size: 1.35rem; white-space: nowrap }
 
 @media (orientation: portrait) {
   .review dl { grid-template-columns: 1fr }
-  .ticket { inset: 4.25rem auto auto 0.75rem; width: min(29rem, 100% - 1.5rem); rotate: none }
+  .ticket { inset: 4.25rem auto auto 0.75rem; width: min(29rem, 100% - 1.5rem) }
 }
 
 /* A phone on its side has no height to spare. */

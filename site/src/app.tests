@@ -126,7 +126,7 @@ test "starting over in the middle of a press gives a fresh mattress, which waits
 test "the picture warns of a lump that will land on another" {
   set_time_limit(120s)
   tab = open_game()
-  expect tab.name_of(css("canvas")) == "The factory. Next: pillow lands clear"
+  expect tab.name_of(css("canvas")) == "The factory. Next: pillow will land clear"
   player.play(tab, "###.".repeat(12))
-  expect tab.name_of(css("canvas")) == "The factory. Next: pillow lands on pillow!"
+  expect tab.name_of(css("canvas")) == "The factory. Next: pillow will land on pillow!"
 }

@@ -17,8 +17,8 @@ pub data Landing { lump: Lump, strip: Int, onto: Stuffing? }
 
 pub fn Landing.verdict(self) -> Text {
   match @onto {
-    some(stuffing) => "{@lump.stuffing.name} lands on {stuffing.name}!"
-    none => "{@lump.stuffing.name} lands clear"
+    some(stuffing) => "{@lump.stuffing.name} will land on {stuffing.name}!"
+    none => "{@lump.stuffing.name} will land clear"
   }
 }
 

@@ -31,10 +31,11 @@ test "each footing is the height at which its section really lands" {
   }
 }
 
-test "how the foam is squeezed decides whether the second pillow lands on the first" {
+test "how the foam is squeezed decides whether the second pillow will land on the first" {
   verdicts =
     [2, 4, 6].map(held => forecast_after(225, i => i % 8 < held).landing?.verdict() else "")
-  expect verdicts == ["pillow lands clear", "pillow lands on pillow!", "pillow lands clear"]
+  expect verdicts
+    == ["pillow will land clear", "pillow will land on pillow!", "pillow will land clear"]
 }
 
 test "the next lump is always in the forecast" {

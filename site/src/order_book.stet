@@ -43,7 +43,7 @@ pub view Ticket() {
       </p>
     } else {
       <p class="hint">
-        "Hold "<kbd>"Space"</kbd>" or press anywhere to squeeze. Let go before the "
+        "Hold "<kbd>"Space"</kbd>" or the big button to squeeze. Let go before the "
         <b class="limit">"red line"</b>", and keep the lumps from piling up."
       </p>
     }

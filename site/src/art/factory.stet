@@ -55,8 +55,9 @@ pub fn draw(pen: Pen, size: Point, scene: Scene) {
     draw_close_up(pen, scene, xy(12.0, 68.0), xy(size.x - 24.0, taken - 68.0))
   }
 
-  width = min(size.x - 48.0, 400.0)
-  guides.draw_overview(pen, scene.job, scene.order.lumps, scene.pose, xy(12.0, 12.0), width)
+  width = if taken > 0.0 { size.x - 48.0 } else { min(size.x * 0.3, 400.0) }
+  corner = xy(size.x - width - 36.0, 12.0)
+  guides.draw_overview(pen, scene.job, scene.order.lumps, scene.pose, corner, width)
 }
 
 // On a tall screen the whole line is small, so the spare room shows the roller from close by.
@@ -85,6 +86,7 @@ fn draw_line(pen: Pen, scene: Scene, camera: Camera) {
     ribbon.draw(pen, feed.slices(scene.job, pose, left), scene.order.lumps)
     machine.draw_limit(pen, scene.job, pose, left)
     machine.draw_roller(pen, scene.job.roller, pose, scene.seconds)
+    guides.draw_alarm(pen, scene.job, pose, camera.text_size())
   })
 }
 

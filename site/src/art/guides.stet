@@ -3,7 +3,7 @@ import browser
 import ../forecast { Footing, Landing }
 import ../job { Job }
 import ../mattress { Lump }
-import ./feed { belt_end }
+import ./feed { belt_end, roller_radius }
 import ./paint { Pen }
 import ./point { Point, ease, millimeters, xy }
 import ./pose { Pose }
@@ -33,7 +33,7 @@ pub fn draw_footings(pen: Pen, footings: [Footing], pose: Pose, left: F64, text_
   }
 
   if shown.size < 8 { return }
-  caption = xy(belt_end - text_size * 6.0, ground + text_size)
+  caption = xy(-text_size * 7.0, ground + text_size)
   paint.words(pen, "what it will lie on", caption, text_size * 0.9, paint.mist)
 }
 
@@ -43,8 +43,18 @@ fn color_of(landing: Landing) -> Str {
 
 // A lump's tag rides above it. Until the lump is in view, the tag waits at the picture's edge.
 pub fn draw_tag(pen: Pen, landing: Landing, pose: Pose, left: F64, text_size: F64) {
-  x = max(pose.x_of(landing.lump.middle), left + text_size * 8.0)
+  x = max(pose.x_of(landing.lump.middle), left + text_size * 9.5)
   paint.tag(pen, landing.verdict(), xy(x, -205.0), text_size, color_of(landing))
+}
+
+// A word appears beside the roller while something is going wrong there.
+pub fn draw_alarm(pen: Pen, job: Job, pose: Pose, text_size: F64) {
+  place = xy(-roller_radius - text_size * 3.5, -pose.gap - roller_radius * 2.0)
+  if job.is_dented(job.position - 1) {
+    paint.tag(pen, "denting!", place, text_size, warning)
+  } else if job.roller.is_overheated {
+    paint.tag(pen, "too hot!", place, text_size, "#ffa94d")
+  }
 }
 
 // An arrow turns with the roll, and points at the side where the lump will land.
