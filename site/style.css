@@ -123,6 +123,28 @@ h1 { margin: 0; font-size: 1.35rem; white-space: nowrap }
   pointer-events: none;
 }
 
+.help { width: min(38rem, 100% - 1.5rem); max-width: none; color: var(--cream); background: var(--slate) }
+.help :is(ol, ul) { display: grid; gap: 0.4rem; margin-block: 0.75rem }
+.help ol { padding-inline-start: 1.25rem }
+.help ol b { color: var(--gold) }
+.help ul { padding: 0; list-style: none }
+.help footer { display: flex; align-items: center; justify-content: space-between; white-space: pre-wrap }
+
+.swatch {
+  display: inline-block;
+  width: 5rem;
+  margin-inline-end: 0.25rem;
+  border-radius: 1rem;
+  text-align: center;
+  color: var(--ink);
+}
+
+.swatch-foam { background: var(--cream) }
+.swatch-padding { background: #b9a4f0 }
+.swatch-springs { background: #ffd978 }
+.swatch-pillow { background: #7fdcd0 }
+.swatch-pea { background: #7cc644 }
+
 /* The bar under the picture */
 
 .controls {

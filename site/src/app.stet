@@ -2,9 +2,12 @@
 import icons { Icon }
 import ./controls { Controls, Pressable }
 import ./game
+import ./help { Help }
 import ./order_book { OrderBook, Ticket }
 import ./review_card { ReviewCard }
 import ./stage { Stage }
+
+var shows_help = false
 
 view Page() {
   <main class="game dark" on.keydown={key_down(event)} on.keyup={key_up(event)}>
@@ -25,6 +28,7 @@ view Page() {
       }
     </div>
     <Controls/>
+    if @shows_help { <Help on.close={@shows_help = false}/> }
   </main>
 }
 
@@ -51,7 +55,14 @@ fn key_up(event: KeyEvent) {
 }
 
 // Until the review, Space works the roller wherever the focus is, and doesn't press other buttons.
-fn is_for_roller(event: KeyEvent) -> Bool { event.key == " " and game.phase != :reviewed }
+fn is_for_roller(event: KeyEvent) -> Bool {
+  event.key == " " and game.phase != :reviewed and not @shows_help
+}
+
+fn open_help() {
+  game.pause()
+  @shows_help = true
+}
 
 view Toolbar() {
   live is_paused = game.phase == :paused
@@ -67,6 +78,9 @@ view Toolbar() {
     </button>
     <button class="ghost icon" aria-label="Start over" on.click={game.restart()}>
       <Icon name={icons.rotate_ccw}/>
+    </button>
+    <button class="ghost icon" aria-label="How to play" on.click={open_help()}>
+      <Icon name={icons.circle_question_mark}/>
     </button>
   </div>
 }

@@ -130,3 +130,12 @@ test "the picture warns of a lump that will land on another" {
   player.play(tab, "###.".repeat(12))
   expect tab.name_of(css("canvas")) == "The factory. Next: pillow will land on pillow!"
 }
+
+test "the help pauses the belt, and Space closes it without starting the belt again" {
+  tab = open_game()
+  hold_for(tab, 8)
+  tab.click("How to play")
+  expect tab.count(css(".help .swatch")) == 5
+  tab.press_in("Got it", "space")
+  expect tab.count(css(".help")) == 0 and tab.is_visible("Paused")
+}

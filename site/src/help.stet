@@ -1,0 +1,43 @@
+// How to play.
+import widgets/dialog
+import ./mattress { Stuffing }
+
+table advice(stuffing: Stuffing) -> Str {
+  :foam => "squeezes very thin, and slowly swells again."
+  :padding => "stays flat once it's pressed, but dents easily."
+  :springs => "push back, heat the roller and soon bounce up."
+  :pillow => "is tall, and so is its limit. Let go before it arrives."
+  :pea => "hardly squashes, and scorches the roller. Just steer it."
+}
+
+pub view Help(on.close) {
+  <dialog.Dialog class="help" aria-label="How to play" on.close={on.close()}>
+    <h2>"How to play"</h2>
+    <ol>
+      <li>
+        <b>"Hold to lower the roller."</b>
+        " Whatever goes below the red line stays dented, and a roller that overheats lifts until it has cooled."
+      </li>
+      <li>
+        <b>"Rest it in the valleys."</b>
+        " The bars under the belt show the side of the roll that each part will lie on. Squeeze over the red hills, and cool off over the green."
+      </li>
+      <li>
+        <b>"Steer the lumps."</b>
+        " Squeezing the foam ahead of a lump carries it farther round the roll. The pin shows where it will land if you let go now."
+      </li>
+    </ol>
+    <ul>
+      for stuffing in Stuffing.all {
+        <li><b class="swatch swatch-{stuffing.name}">{stuffing.name}</b>" {advice(stuffing)}"</li>
+      }
+    </ul>
+    <p>
+      "The spindle stands on a peg in the middle of a round box, so the roll's highest side sets the size. Five stars takes the box that was ordered, and no dents."
+    </p>
+    <footer>
+      <span class="muted"><kbd>"Space"</kbd>" squeeze  "<kbd>"P"</kbd>" pause  "<kbd>"R"</kbd>" start over"</span>
+      <button class="primary" on.click={on.close()}>"Got it"</button>
+    </footer>
+  </dialog.Dialog>
+}
