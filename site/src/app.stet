@@ -5,6 +5,7 @@ import ./game
 import ./help { Help }
 import ./order_book { OrderBook, Ticket }
 import ./review_card { ReviewCard }
+import ./sound
 import ./stage { Stage }
 
 var shows_help = false
@@ -78,6 +79,13 @@ view Toolbar() {
     </button>
     <button class="ghost icon" aria-label="Start over" on.click={game.restart()}>
       <Icon name={icons.rotate_ccw}/>
+    </button>
+    <button
+      class="ghost icon"
+      aria-label={if sound.is_muted { "Unmute" } else { "Mute" }}
+      on.click={sound.toggle_mute()}
+    >
+      <Icon name={if sound.is_muted { icons.volume_x } else { icons.volume_2 }}/>
     </button>
     <button class="ghost icon" aria-label="How to play" on.click={open_help()}>
       <Icon name={icons.circle_question_mark}/>

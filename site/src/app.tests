@@ -139,3 +139,11 @@ test "the help pauses the belt, and Space closes it without starting the belt ag
   tab.press_in("Got it", "space")
   expect tab.count(css(".help")) == 0 and tab.is_visible("Paused")
 }
+
+test "muting is remembered" {
+  tab = open_game()
+  tab.click("Mute")
+  tab.reload()
+  tab.click("Unmute")
+  expect tab.is_visible("Mute")
+}

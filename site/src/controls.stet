@@ -30,7 +30,7 @@ pub view Controls() {
         <WhatNext/>
       } else {
         // It's off to the side, so that a last tap meant for the big button can't land on it.
-        <button class="ghost skip" on.click={game.skip_to_review()}>"Skip"</button>
+        <button class="ghost skip" on.click={game.show_review()}>"Skip"</button>
       }
     </footer>
   }

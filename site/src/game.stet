@@ -9,6 +9,8 @@ import ./delivery { Delivery }
 import ./forecast { Forecast }
 import ./job { Job }
 import ./orders { Order }
+import ./sound
+import ./soundtrack
 
 pub type Phase = ready | winding | paused | boxing | opening | reviewed
 
@@ -67,12 +69,16 @@ pub live is_on_belt = @phase is :ready | :winding | :paused
 // Pressing also starts the belt, or starts it again.
 pub fn hold(holder: Holder) {
   if not @is_on_belt { return }
+  sound.wake()
   @holders.add(holder)
   @was_tapped = true
   @phase = :winding
 }
 
-pub fn release(holder: Holder) { @holders.swap_remove(holder) }
+pub fn release(holder: Holder) {
+  @holders.swap_remove(holder)
+  sound.resume()
+}
 
 fn let_go() {
   @holders = Set<Holder>()
@@ -97,11 +103,14 @@ task pause_when_away {
 }
 
 pub fn advance(seconds: F64) {
+  before = @scene_seconds
   @scene_seconds += seconds
   match @phase {
     :winding => run_belt(seconds)
     :boxing if @scene_seconds >= boxing.duration => begin_scene(:opening)
-    :opening if @scene_seconds >= unboxing.duration => @phase = :reviewed
+    :boxing => soundtrack.during_boxing(before, @scene_seconds)
+    :opening if @scene_seconds >= unboxing.duration => show_review()
+    :opening => soundtrack.during_opening(before, @scene_seconds)
     else => return
   }
 }
@@ -111,10 +120,11 @@ fn begin_scene(next: Phase) {
   @scene_seconds = 0.0
 }
 
-pub fn skip_to_review() {
+pub fn show_review() {
   if @phase is not (:boxing | :opening) { return }
   @phase = :reviewed
   @scene_seconds = unboxing.duration
+  if @review is some(review) { sound.fanfare(review.stars) }
 }
 
 fn run_belt(seconds: F64) {
@@ -127,7 +137,9 @@ fn run_belt(seconds: F64) {
 
 fn tick() {
   @last_pose = @next_pose
+  roller_before = @job.roller
   @job.tick(@is_held or @was_tapped)
+  soundtrack.after_tick(@job, roller_before)
   @was_tapped = false
   if @job.is_finished() { finish() }
 }

@@ -3,11 +3,11 @@ import widgets/dialog
 import ./mattress { Stuffing }
 
 table advice(stuffing: Stuffing) -> Str {
-  :foam => "squeezes very thin, and slowly swells again."
+  :foam    => "squeezes very thin, and slowly swells again."
   :padding => "stays flat once it's pressed, but dents easily."
   :springs => "push back, heat the roller and soon bounce up."
-  :pillow => "is tall, and so is its limit. Let go before it arrives."
-  :pea => "hardly squashes, and scorches the roller. Just steer it."
+  :pillow  => "is tall, and so is its limit. Let go before it arrives."
+  :pea     => "hardly squashes, and scorches the roller. Just steer it."
 }
 
 pub view Help(on.close) {
@@ -36,7 +36,9 @@ pub view Help(on.close) {
       "The spindle stands on a peg in the middle of a round box, so the roll's highest side sets the size. Five stars takes the box that was ordered, and no dents."
     </p>
     <footer>
-      <span class="muted"><kbd>"Space"</kbd>" squeeze  "<kbd>"P"</kbd>" pause  "<kbd>"R"</kbd>" start over"</span>
+      <span class="muted">
+        <kbd>"Space"</kbd>" squeeze  "<kbd>"P"</kbd>" pause  "<kbd>"R"</kbd>" start over"
+      </span>
       <button class="primary" on.click={on.close()}>"Got it"</button>
     </footer>
   </dialog.Dialog>

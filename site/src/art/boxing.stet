@@ -13,7 +13,7 @@ import ./ribbon
 const lifted = 0.7
 const fitted = 1.7
 const admired = 3.0
-const closed = 3.5
+pub const closed = 3.5
 pub const duration = 4.6
 
 const boxes_tried = 8.0
