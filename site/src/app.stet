@@ -43,7 +43,10 @@ fn key_down(event: KeyEvent) {
 
   if event.repeat { return }
   match event.key {
-    " " => game.hold(:key(" "))
+    " " if game.is_on_belt => {
+      game.hold(:key(" "))
+      Window.focus("squeeze")
+    }
     "p" | "P" => game.toggle_pause()
     "r" | "R" => game.restart()
     else => return

@@ -16,7 +16,7 @@ test "choosing a customer in the middle of a job brings their mattress, which wa
   // Her button still has the focus, but Space starts the belt and doesn't choose her again.
   tab.key_up("space")
   tab.press("space")
-  expect tab.is_visible("Hold to squeeze")
+  expect tab.is_visible("Hold to squeeze") and tab.is_focused(css("#squeeze"))
 }
 
 test "each customer shows their own saved stars, and damaged data shows none" {

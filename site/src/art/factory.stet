@@ -79,7 +79,9 @@ fn draw_line(pen: Pen, scene: Scene, camera: Camera) {
   left = camera.left()
   paint.placed(pen, camera.origin, camera.scale, 0.0, () => {
     draw_ordered_box(pen, scene, camera.text_size())
-    guides.draw_footings(pen, scene.forecast.footings, pose, left, camera.text_size())
+    if scene.job.position > 0 {
+      guides.draw_footings(pen, scene.forecast.footings, pose, left, camera.text_size())
+    }
     machine.draw_stand(pen, pose)
     machine.draw_belt(pen, pose, left)
     machine.draw_spindle(pen, pose.spindle(), pose.turned)
