@@ -67,3 +67,13 @@ test "however it's played, the roll is the whole mattress in order, stacked on i
   expect order == List.filled_by(length, i => i)
   expect job.roll.reach() == outline.max()
 }
+
+test "letting go as a lump reaches the roller is soon enough, even from close to the limit" {
+  stuffing = each(Stuffing.padding, Stuffing.springs, Stuffing.pillow, Stuffing.pea)
+  edge = 100 - stuffing.width / 2
+  job = finished(
+    mattress.make(200, [Lump { stuffing, middle: 100 }]),
+    it => edge - 28 <= it.position < edge,
+  )
+  expect job.pressed[edge - 1].squeezed_to < 18 * mm and job.dent_count() == 0
+}

@@ -82,6 +82,7 @@ fn draw_line(pen: Pen, scene: Scene, camera: Camera) {
     if scene.job.position > 0 {
       guides.draw_footings(pen, scene.forecast.footings, pose, left, camera.text_size())
     }
+
     machine.draw_stand(pen, pose)
     machine.draw_belt(pen, pose, left)
     machine.draw_spindle(pen, pose.spindle(), pose.turned)

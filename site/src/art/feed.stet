@@ -10,8 +10,10 @@ pub const belt_end = 50.0
 
 // The slices run from the middle of the roll back to `left`, which is the edge of the picture.
 pub fn slices(job: Job, pose: Pose, left: F64) -> List<Slice> {
-  laid = job.roll.strips[..(pose.turned + 1.0).floor().to_int_clamped(0, job.roll.strips.size)]
-  var all = ribbon.wound(laid, pose.spindle(), pose.turned, section => job.is_dented(section))
+  var all = ribbon.wound(job.roll.strips, pose.spindle(), pose.turned, it => job.is_dented(it))
+
+  // Between two ticks, the latest strips haven't reached the top of the roll yet.
+  all.truncate((pose.turned + 1.0).floor().to_int_clamped(0, all.size))
   shoulder = shoulder_of(job, pose)
   for section in max(pose.section_at(spindle_x), 0)..min(
     pose.section_at(left) + 1,
