@@ -18,6 +18,8 @@ pub fn Delivery.new(job: Job) -> Delivery {
   }
 
   claim result.heights.size == job.sections.size
+  claim result.dent_count == range_list(0, job.pressed.size)
+    .count(i => job.pressed[i].squeezed_to < job.sections[i].limit)
   claim every i, section in job.sections {
     if job.pressed[i].squeezed_to < section.limit {
       0 < result.heights[i] < section.height

@@ -88,6 +88,10 @@ fn millidegrees(length: Int, radius: Int) -> Int {
 // Lets one tick pass. Only the outer turn can swell, since the others are pinned beneath it.
 pub fn Roll.swell(edit self) {
   claim @section_count == old @section_count and @strips.size == old @strips.size
+  claim every i, strip in old @strips {
+    @strips[i].section == strip.section
+      and (i >= @strips.size - strips_per_turn or @strips[i] == strip)
+  }
 
   for i in max(@strips.size - strips_per_turn, 0)..@strips.size {
     @strips[i].foam = @strips[i].foam.swollen()
