@@ -29,7 +29,6 @@ pub view Controls() {
       if game.phase == :reviewed {
         <WhatNext/>
       } else {
-        // It's off to the side, so that a last tap meant for the big button can't land on it.
         <button class="ghost skip" on.click={game.show_review()}>"Skip"</button>
       }
     </footer>

@@ -79,3 +79,13 @@ test "a careless one loses stars, and the bed shows just where it was dented" {
   expect text(tab, ".best") == "Your best: 4 stars, for a 60 cm box with 0 cm dented."
   expect tab.is_visible("Hold to start") and text(tab, ".figures dd") == "12 cm|56 cm|0 cm"
 }
+
+test "the review still comes when the score can't be saved" {
+  set_time_limit(180s)
+  tab = open_game()
+  tab.set_storage_full(true)
+  tab.set_frame_rate(10)
+  tab.press("space")
+  wait(35s)
+  expect tab.name_of(css(".review .stars")) == "2 of 5 stars"
+}
