@@ -43,8 +43,9 @@ fn color_of(landing: Landing) -> Str {
 
 // A lump's tag rides above it. Until the lump is in view, the tag waits at the picture's edge.
 pub fn draw_tag(pen: Pen, landing: Landing, pose: Pose, left: F64, text_size: F64) {
-  x = max(pose.x_of(landing.lump.middle), left + text_size * 9.5)
-  paint.tag(pen, landing.verdict(), xy(x, -205.0), text_size, color_of(landing))
+  x = pose.x_of(landing.lump.middle)
+  text = if x < left { "← {landing.verdict()}" } else { landing.verdict() }
+  paint.tag(pen, text, xy(max(x, left + text_size * 10.0), -205.0), text_size, color_of(landing))
 }
 
 // A word appears beside the roller while something is going wrong there.
