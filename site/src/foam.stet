@@ -6,6 +6,9 @@ pub data Foam { thickness: Thickness, relaxed: Thickness, recovery: PerMillion }
 
 // Returns the same foam one tick later.
 pub fn Foam.swollen(self) -> Foam {
+  claim result.relaxed == @relaxed and result.recovery == @recovery
+  claim result.thickness == between(@thickness, @relaxed, @recovery, million)
+
   Foam { ..self, thickness: between(@thickness, @relaxed, @recovery, million) }
 }
 
@@ -13,6 +16,9 @@ pub fn Foam.swollen(self) -> Foam {
 pub fn Foam.toward(self, other: Foam, part: Int, whole: Int) -> Foam {
   require 0 <= part <= whole and whole > 0
   claim if part == whole { result == other }
+  claim result.thickness == between(@thickness, other.thickness, part, whole)
+  claim result.relaxed == between(@relaxed, other.relaxed, part, whole)
+  claim result.recovery == between(@recovery, other.recovery, part, whole)
 
   Foam {
     thickness: between(@thickness, other.thickness, part, whole),

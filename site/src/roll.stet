@@ -37,6 +37,15 @@ pub type Roll {
 
 pub fn Roll.new() -> Roll { Roll {} }
 
+// Whether the strips that were added to a roll ease evenly from the foam that it ended with to the
+// next section's. The first section of all rises from nothing.
+pub spec fn eases_into(foam: Foam, before: [Strip], after: [Strip]) -> Bool {
+  from = before.last()?.foam else Foam { ..foam, thickness: 1, relaxed: 1 }
+  every i in before.size..after.size {
+    after[i].foam == from.toward(foam, i + 1 - before.size, after.size - before.size)
+  }
+}
+
 // The radius of the outline on which a strip lies, or will lie if it's in the turn that's to come.
 pub fn radius_under(strips: [Strip], index: Int) -> Int {
   if index < strips_per_turn { spindle_radius } else { strips[index - strips_per_turn].outer() }
@@ -45,6 +54,13 @@ pub fn radius_under(strips: [Strip], index: Int) -> Int {
 // The radius of the roll's outline, this many strips on from where the next will be laid.
 pub fn Roll.outline(self, ahead: Int) -> Int {
   require 0 <= ahead < strips_per_turn
+  spec beneath = @strips.size + ahead - strips_per_turn
+  claim result
+    == if beneath < 0 {
+      spindle_radius
+    } else {
+      @strips[beneath].inner + @strips[beneath].foam.thickness
+    }
 
   radius_under(@strips, @strips.size + ahead)
 }
@@ -64,6 +80,12 @@ pub fn Roll.wind(edit self, foam: Foam, length: Int) {
   claim @section_count == old @section_count + 1
   claim @strips.size > old @strips.size and @strips[..old @strips.size] == old @strips
   claim @strips[@strips.size - 1].foam == foam
+  claim every i in old @strips.size..@strips.size { @strips[i].section == old @section_count }
+  claim eases_into(foam, old @strips, @strips)
+
+  // It turns the spindle by its length over the radius at its middle, and by at least one strip.
+  spec angle = old @leftover + length * 57_296 / (old @outline(0) + foam.thickness / 2)
+  claim @strips.size - old @strips.size == max(angle / 1000, 1) and @leftover == angle % 1000
 
   turned = @leftover + millidegrees(length, @outline(0) + foam.thickness / 2)
   span = max(turned / 1000, 1)
@@ -71,9 +93,19 @@ pub fn Roll.wind(edit self, foam: Foam, length: Int) {
 
   // The strips ease from the last section's thickness to this one's, so the surface has no steps.
   previous = @strips.last()?.foam else Foam { ..foam, thickness: 1, relaxed: 1 }
-  for part in 1..=span {
+  spec start = @strips.size
+  for done in 0..span {
+    invariant @strips.size == start + done
+    invariant every i in start..@strips.size {
+      @strips[i].foam == previous.toward(foam, i + 1 - start, span)
+    }
+
     inner = radius_under(@strips, @strips.size)
-    @strips.push(Strip { section: @section_count, inner, foam: previous.toward(foam, part, span) })
+    @strips.push(Strip {
+      section: @section_count,
+      inner,
+      foam: previous.toward(foam, done + 1, span),
+    })
   }
 
   @section_count += 1
@@ -91,6 +123,10 @@ pub fn Roll.swell(edit self) {
   claim every i, strip in old @strips {
     @strips[i].section == strip.section
       and (i >= @strips.size - strips_per_turn or @strips[i] == strip)
+  }
+
+  claim every i in max(@strips.size - strips_per_turn, 0)..@strips.size {
+    @strips[i].foam == (old @strips)[i].foam.swollen()
   }
 
   for i in max(@strips.size - strips_per_turn, 0)..@strips.size {

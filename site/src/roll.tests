@@ -41,3 +41,15 @@ test "a section that's too short for a whole strip is still wound" {
   for _ in 0..3 { roll.wind(firm(20 * mm), 1) }
   expect roll.strips.map(strip => strip.section) == [0, 1, 2]
 }
+
+test "a section's strips ease evenly from the last section's thickness to its own" {
+  var roll = Roll()
+
+  // Halfway through the foam the radius is 7.5 cm, where 0.53 cm covers four degrees.
+  roll.wind(firm(40 * mm), 5300)
+  expect roll.strips.map(strip => strip.foam.thickness) == [10_000, 20_000, 30_000, 40_000]
+
+  // Here it's 6.5 cm, where the same length covers four and two thirds.
+  roll.wind(firm(20 * mm), 5300)
+  expect roll.strips[4..].map(strip => strip.foam.thickness) == [35_000, 30_000, 25_000, 20_000]
+}

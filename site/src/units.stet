@@ -21,6 +21,9 @@ pub fn between(from: Int, to: Int, part: Int, whole: Int) -> Int {
   claim min(from, to) <= result <= max(from, to)
   claim if part == whole { result == to }
 
+  // It's the weighted average of the two, to within a rounding.
+  claim (result * whole - (from * (whole - part) + to * part)).abs() < whole
+
   from + (to - from) * part / whole
 }
 
