@@ -1,7 +1,7 @@
 // One mattress on its way under the roller and onto the spindle. It moves one section each tick.
 import ./foam { Foam }
 import ./mattress { Section }
-import ./roll { Roll }
+import ./roll { Roll, Strip }
 import ./roller { Roller }
 import ./units { Thickness, mm }
 
@@ -31,8 +31,35 @@ pub type Job {
       piece.foam.relaxed == @sections[i].height
     }
   }
+  // Only the roller takes thickness away, so the box is never chosen for less mattress than it
+  // left.
+  claim every piece in @pressed { is_at_least(piece.foam, piece.squeezed_to) }
+  claim every strip in @roll.strips {
+    is_at_least(strip.foam, thinnest_near(@pressed, strip.section))
+  }
+  claim if @roll.strips.last() is some(last) {
+    is_at_least(last.foam, @pressed[last.section].squeezed_to)
+  }
 
-pub fn Job.new(take sections: List<Section>) -> Job { Job { sections } }
+// Whether foam has a thickness now, and will keep it.
+spec fn is_at_least(foam: Foam, thickness: Int) -> Bool {
+  foam.thickness >= thickness and foam.relaxed >= thickness
+}
+
+// A section's strips ease from the section before, so either one may be the thinner.
+spec fn thinnest_near(pressed: [Pressed], section: Int) -> Int {
+  if 0 < section < pressed.size {
+    min(pressed[section - 1].squeezed_to, pressed[section].squeezed_to)
+  } else {
+    0
+  }
+}
+
+pub fn Job.new(take sections: List<Section>) -> Job {
+  claim result.sections == old sections and result.position == 0
+
+  Job { sections }
+}
 
 pub fn Job.is_finished(self) -> Bool {
   claim result == (@roll.section_count == @sections.size and @position >= roller_to_spindle)
@@ -50,9 +77,39 @@ pub fn Job.tick(edit self, is_held: Bool) {
     @pressed[i].squeezed_to == min(@sections[i].height, @roller.gap)
   }
 
+  // A roller that's let go, or is too hot, never bears down on anything.
+  claim if not is_held or old @roller.is_overheated {
+    @roller.heat <= old @roller.heat and every i in old @pressed.size..@pressed.size {
+      @pressed[i].squeezed_to >= min(@sections[i].height, old @roller.gap)
+    }
+  }
+
+  // A section leaves the roller as thin as it was squeezed, and only swells until it's wound.
+  claim every i in old @pressed.size..@pressed.size {
+    @pressed[i].foam.thickness == @pressed[i].squeezed_to
+      and @pressed[i].foam.recovery == @sections[i].recovery
+  }
+
+  claim every i, piece in old @pressed {
+    @pressed[i].foam == if i < old @roll.section_count { piece.foam } else { piece.foam.swollen() }
+  }
+
   // What goes on the roll is the next section itself.
   claim every i in old @roll.section_count..@roll.section_count {
     @roll.strips[@roll.strips.size - 1].foam == @pressed[i].foam
+      and roll.eases_into(@pressed[i].foam, @roll.strips[..old @roll.strips.size], @roll.strips)
+  }
+
+  // What's already on it stays where it is, and only the outer turn swells.
+  claim @roll.strips.size >= old @roll.strips.size
+  claim if old @is_finished() {
+    identical(self, old self)
+  } else {
+    every i, strip in old @roll.strips {
+      is_buried = i < old @roll.strips.size - roll.strips_per_turn
+      @roll.strips[i]
+        == if is_buried { strip } else { Strip { ..strip, foam: strip.foam.swollen() } }
+    }
   }
 
   if @is_finished() { return }
@@ -95,6 +152,9 @@ fn stretched_length(section: Section, squeezed_to: Thickness) -> Int {
 }
 
 pub fn Job.is_dented(self, index: Int) -> Bool {
+  claim result
+    == (0 <= index < @pressed.size and @pressed[index].squeezed_to < @sections[index].limit)
+
   0 <= index < @pressed.size and @pressed[index].foam.relaxed < @sections[index].height
 }
 

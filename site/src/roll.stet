@@ -25,6 +25,7 @@ pub type Roll {
     @strips[0].section == 0 and @strips[@strips.size - 1].section == @section_count - 1
   }
   claim every i in 1..@strips.size { 0 <= @strips[i].section - @strips[i - 1].section <= 1 }
+  claim every strip in @strips { 0 <= strip.section < @section_count }
   // Every strip rests on the real outline beneath it, with no gap and no overlap.
   claim every i, strip in @strips {
     strip.inner
@@ -82,6 +83,14 @@ pub fn Roll.wind(edit self, foam: Foam, length: Int) {
   claim @strips[@strips.size - 1].foam == foam
   claim every i in old @strips.size..@strips.size { @strips[i].section == old @section_count }
   claim eases_into(foam, old @strips, @strips)
+
+  // No strip is thinner than both of the sections that it lies between, or will become so.
+  claim if (old @strips).last() is some(last) {
+    every i in old @strips.size..@strips.size {
+      @strips[i].foam.thickness >= min(last.foam.thickness, foam.thickness)
+        and @strips[i].foam.relaxed >= min(last.foam.relaxed, foam.relaxed)
+    }
+  }
 
   // It turns the spindle by its length over the radius at its middle, and by at least one strip.
   spec angle = old @leftover + length * 57_296 / (old @outline(0) + foam.thickness / 2)
