@@ -1,4 +1,7 @@
+import math { pi }
 import ./mattress { Lump, Stuffing }
+import ./orders
+import ./plays
 
 fn finished(sections: [Section], is_held: fn(Job) -> Bool) -> Job {
   var job = Job(sections)
@@ -49,14 +52,7 @@ test "squeezing the foam ahead of a lump carries the lump farther around" {
   expect strips[1] > strips[0] + 5
 }
 
-test "however it's played, the roll is the whole mattress in order, stacked on itself" (
-  length: u8,
-  places: List<(Stuffing, u8)>,
-  presses: List<Bool>,
-) {
-  sections = mattress.make(length, places.map(((stuffing, middle)) => Lump { stuffing, middle }))
-  job = finished(sections, job => presses.get(job.position / 8) else true)
-
+fn expect_stacked_in_order(job: Job, length: Int) {
   var order = List<Int>(), outline = List.filled(360, 55 * mm)
   for i, strip in job.roll.strips {
     if order.last() != strip.section { order.push(strip.section) }
@@ -66,6 +62,42 @@ test "however it's played, the roll is the whole mattress in order, stacked on i
 
   expect order == List.filled_by(length, i => i)
   expect job.roll.reach() == outline.max()
+}
+
+test "however it's played, the roll is the whole mattress in order, stacked on itself" (
+  length: u8,
+  places: List<(Stuffing, u8)>,
+  presses: List<Bool>,
+) {
+  sections = mattress.make(length, places.map(((stuffing, middle)) => Lump { stuffing, middle }))
+  job = finished(sections, job => presses.get(job.position / 8) else true)
+  expect_stacked_in_order(job, length)
+}
+
+// The generated mattresses above are all shorter than the real ones.
+test "every order's roll is the whole mattress, and holds all the foam that went onto it" {
+  order = orders.book[each(0..orders.book.size)]
+  play = each("", "#".repeat(200), plays.five_star(order.customer))
+  var job = Job(order.sections()), fed_area = 0.0, wound_area = 0.0
+  while not job.is_finished() {
+    laid = job.roll.strips.size
+    job.tick(plays.is_held(play, job.position))
+    if job.roll.section_count == 0 { continue }
+
+    // A section is a centimeter long, and a quarter longer if it's squeezed to nothing.
+    index = job.roll.section_count - 1
+    piece = job.pressed[index]
+    stretch = 1.25 - 0.25 * F64(piece.squeezed_to) / F64(job.sections[index].height)
+    fed_area += 10_000.0 * stretch * F64(piece.foam.thickness)
+    for strip in job.roll.strips[laid..] {
+      wound_area += (F64(strip.outer()).powi(2) - F64(strip.inner).powi(2)) * pi / 360.0
+    }
+  }
+
+  expect_stacked_in_order(job, order.length)
+
+  // The roll is kept in whole strips, and this allows about three strips' worth of rounding.
+  expect (wound_area / fed_area).is_near(1.0, 0.002)
 }
 
 test "letting go as a lump reaches the roller is soon enough, even from close to the limit" {

@@ -24,3 +24,25 @@ test "each customer has one order, and its lumps are in order and apart" {
     for i in 0..order.length { expect order.lumps.count(lump => lump.covers(i)) <= 1 }
   }
 }
+
+test "every mattress is plain foam from end to end, apart from its tapers and its own lumps" {
+  order = book[each(0..book.size)]
+  sections = order.sections()
+  expect sections.size == order.length
+  for i in 24..order.length - 6 {
+    if order.lumps.any(lump => lump.covers(i)) { continue }
+    expect (sections[i].height, sections[i].limit) == (80_000, 14_000)
+  }
+
+  for lump in order.lumps {
+    section = sections[lump.middle]
+    expect section.stuffing == lump.stuffing
+    expect (section.height, section.limit) == match lump.stuffing {
+      :padding => (125_000, 42_000)
+      :springs => (140_000, 40_000)
+      :pillow => (175_000, 54_000)
+      :pea => (135_000, 30_000)
+      :foam => panic("foam isn't a lump")
+    }
+  }
+}

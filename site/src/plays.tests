@@ -23,10 +23,12 @@ pub fn five_star(customer: Customer) -> Text {
   }
 }
 
+pub fn is_held(play: Str, position: Int) -> Bool { play.bytes.get(position / sections_per_beat) == '#' }
+
 pub fn played(order: Order, play: Str) -> Job {
   var job = Job(order.sections())
   while not job.is_finished() {
-    job.tick(play.bytes.get(job.position / sections_per_beat) == '#')
+    job.tick(is_held(play, job.position))
   }
 
   job
