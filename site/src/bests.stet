@@ -7,6 +7,12 @@ pub Score is Json
 
 // More stars win, then a smaller box, and then fewer dents.
 pub fn Score.beats(self, other: Score) -> Bool {
+  claim result
+    == (@stars > other.stars
+      or (@stars == other.stars
+        and (@box_width < other.box_width
+          or (@box_width == other.box_width and @dent_count < other.dent_count))))
+
   if @stars != other.stars { return @stars > other.stars }
   (@box_width, @dent_count) < (other.box_width, other.dent_count)
 }
@@ -21,6 +27,16 @@ pub fn Bests.record(edit self, customer: Str, score: Score) {
   }
 
   claim @scores.get(customer) is some(best) and not score.beats(best)
+
+  // The customer keeps the better of the two scores, and nobody else gains or loses one.
+  claim @scores.get(customer) == match (old @scores).get(customer) {
+    some(before) if not score.beats(before) => before
+    else => score
+  }
+
+  claim every name: Text {
+    name == customer or @scores.get(name) == (old @scores).get(name)
+  }
 
   if @scores.get(customer) is some(best) and not score.beats(best) { return }
   @scores[customer] = score

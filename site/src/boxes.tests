@@ -10,3 +10,8 @@ test "a roll that just touches a box fits it, and one a hair wider needs the nex
 }
 
 test "a bare spindle needs a box too" { expect smallest_for(Roll()) == 12 }
+
+test "each box's nickname covers its own range of widths" {
+  expect [48, 50, 56, 58, 66, 68, 78, 80, 90, 92].map(width => nickname(width)).join("|")
+    == "cookie tin|cake box|cake box|hatbox|hatbox|drum case|drum case|rain barrel|rain barrel|paddling pool"
+}

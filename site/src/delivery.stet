@@ -9,6 +9,7 @@ pub type Delivery {
   pub readonly heights: List<Int>,
   pub readonly dent_count: Int,
 }
+  claim 0 <= @dent_count <= @heights.size
 
 pub fn Delivery.new(job: Job) -> Delivery {
   require job.is_finished()
@@ -38,7 +39,10 @@ pub fn Delivery.new(job: Job) -> Delivery {
 // The share of the sections that sprang back. It's rounded down, so 100 means all of them.
 pub fn Delivery.percent_recovered(self) -> Int {
   claim (result == 100) == (@dent_count == 0)
-  require 0 <= @dent_count <= @heights.size
+  spec recovered = @heights.size - @dent_count
+  claim if @heights.size > 0 {
+    result * @heights.size <= 100 * recovered < (result + 1) * @heights.size
+  }
 
   if @dent_count == 0 { 100 } else { 100 * (@heights.size - @dent_count) / @heights.size }
 }
@@ -50,6 +54,11 @@ pub data Review { lost_to_box: Int, lost_to_dents: Int, stars: Stars }
 
 pub fn review(box_width: Width, ordered_width: Width, dent_count: Int) -> Review {
   claim (result.stars == 5) == (box_width <= ordered_width and dent_count <= 0)
+
+  // A star goes for each 6 cm too wide, or part of that, up to three.
+  claim result.lost_to_box == [0, 6, 12].count(allowed => box_width - ordered_width > allowed)
+  claim result.lost_to_dents == [0, 20, 60].count(allowed => dent_count > allowed)
+  claim result.stars == max(5 - result.lost_to_box - result.lost_to_dents, 1)
 
   lost_to_box = stars_for_excess(box_width - ordered_width)
   lost_to_dents = stars_for_dents(dent_count)

@@ -15,6 +15,20 @@ test "one long press leaves one dent, where the press ended" {
   expect dented.dent_count == 8 and dented.percent_recovered() == 97
 }
 
+test "the share that sprang back is out of each mattress's own length, and is rounded down" {
+  leaned_on = orders.book.map(order => Delivery(plays.played(order, "#".repeat(200))))
+  expect leaned_on.map(sent => (sent.dent_count, sent.heights.size))
+    == [(97, 320), (145, 380), (157, 420), (108, 480), (155, 560), (145, 640)]
+  expect leaned_on.map(sent => sent.percent_recovered()) == [69, 61, 62, 77, 72, 77]
+}
+
+test "one dent in the longest mattress isn't 100%, and nothing but dents is 0%" {
+  heights = List.filled(640, 1)
+  expect [0, 1, 639, 640].map(
+    dent_count => Delivery { box_width: 84, heights, dent_count }.percent_recovered()
+  ) == [100, 99, 0, 0]
+}
+
 test "a star goes for each 6 cm over, and up to three go for dents" {
   expect [54, 56, 58, 62, 64, 68, 70, 120].map(w => review(w, 56, 0).stars)
     == [5, 5, 4, 4, 3, 3, 2, 2]
