@@ -1,5 +1,7 @@
 // Steps that the page tests share.
 import test_tabs { BrowserTab, css, open_tab, wait }
+import ./job { Job }
+import ./orders { Order }
 import ./plays
 
 // The window is small, since painting takes most of a test's time.
@@ -36,6 +38,35 @@ pub fn play(tab: BrowserTab, beats: Str) {
     if beat == '.' and is_down { tab.key_up("space") }
     is_down = beat == '#'
     wait_ticks(plays.sections_per_beat)
+  }
+
+  if is_down { tab.key_up("space") }
+}
+
+// No belt is as fast as this frame rate, so every tick has a frame to itself.
+const frames_per_second = 25
+
+// Chooses an order, and plays it to the tick until its last section is on the spindle. The play has
+// to begin with a press, which starts the belt. The rules alone play it alongside, and `look` is
+// given their job after each beat.
+pub fn wind_order(tab: BrowserTab, order: Order, beats: Str, look: fn(Job)) {
+  tab.click(order.name)
+  tab.set_frame_rate(frames_per_second)
+  wait(100ms)
+
+  var job = Job(order.sections()), is_down = false, frames = 0
+  while not job.is_finished() {
+    is_held = plays.is_held(beats, job.position)
+    if is_held and not is_down { tab.key_down("space") }
+    if is_down and not is_held { tab.key_up("space") }
+    is_down = is_held
+    for _ in 0..plays.sections_per_beat { job.tick(is_held) }
+
+    // A tick that falls just on a frame may be rounded into the next, so that one is waited for.
+    due = job.position * frames_per_second / order.sections_per_second + 1
+    wait(1s * (due - frames) / frames_per_second)
+    frames = due
+    look(job)
   }
 
   if is_down { tab.key_up("space") }

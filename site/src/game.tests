@@ -1,0 +1,127 @@
+// Frank's order is played in review_card.tests. These play each of the others to its end.
+import json
+import test_tabs { BrowserTab, css }
+import ./player { heat, open_game, text }
+import ./orders { Customer }
+import ./plays
+
+with test_tabs
+
+// The heat changes at almost every tick, so it also shows that the belt runs at this order's speed.
+fn expect_page_shows(tab: BrowserTab, order: Order, expected: Job) {
+  width = boxes.smallest_for(expected.roll)
+  label = tab.name_of(css("canvas"))
+  if expected.is_finished() {
+    expect label == "The roll goes into a {width} cm {boxes.nickname(width)}"
+    return
+  }
+
+  expect heat(tab) == expected.roller.heat
+  expect text(tab, ".figures dd") == "{width} cm|{order.box_width} cm|{expected.dent_count()} cm"
+  expect tab.count(css("#box.bad")) == if width > order.box_width { 1 } else { 0 }
+  expect label == match Forecast(expected, order.lumps).landing {
+    some(landing) => "The factory. Next: {landing.verdict()}"
+    none => "The factory"
+  }
+}
+
+// Plays a customer's order, checking the page after every beat, and skips to the review.
+fn play_to_review(tab: BrowserTab, customer: Customer, beats: Str) {
+  wanted = orders.book[Int(customer)]
+  player.wind_order(tab, wanted, beats, expected => expect_page_shows(tab, wanted, expected))
+  tab.click("Skip")
+}
+
+fn verdict(tab: BrowserTab) -> Text {
+  "{text(tab, ".review h2")} {tab.name_of(css(".review .stars"))}: {text(tab, ".review q")}"
+}
+
+fn findings(tab: BrowserTab) -> Text { text(tab, ".review :is(dt, dd b, dd small)") }
+
+// Each score is a customer, the stars, the box's width and the dent count.
+fn as_saved(scores: [(Str, Int, Int, Int)]) -> Text {
+  json.encode(Bests {
+    scores: Map.of(
+      scores,
+      ((name, stars, box_width, dent_count)) => (
+        Text(name),
+        Score { stars, box_width, dent_count },
+      ),
+    ),
+  })
+}
+
+test "Marmalade's mattress is judged by her box and her length, and saved under her name" {
+  set_time_limit(240s)
+  tab = open_game()
+  tab.store(:local, "bests", as_saved([("dachshund", 1, 90, 200)]))
+  play_to_review(tab, :cat, "#".repeat(200))
+  expect verdict(tab)
+    == "Marmalade says 1 of 5 stars: Nearly the right box. Was it run over on the way?"
+  expect findings(tab)
+    == "The box: −1 star|68 cm drum case|6 cm bigger than ordered|"
+      + "The mattress: −3 stars|61% sprang back|145 cm stayed dented"
+
+  // It's better than Frank's score, but it's her first.
+  expect tab.count(css(".new-best")) == 0 and tab.is_focused("Try again")
+  expect tab.stored(:local, "bests") == as_saved([("dachshund", 1, 90, 200), ("cat", 1, 68, 145)])
+}
+
+test "Monty's new best replaces his own score, and leads on to Gloria" {
+  set_time_limit(240s)
+  tab = open_game()
+  tab.store(:local, "bests", as_saved([("dachshund", 5, 50, 0), ("python", 5, 60, 0)]))
+  play_to_review(tab, :python, plays.five_star(:python))
+  expect verdict(tab)
+    == "Monty says 5 of 5 stars: Sssuperb. I couldn't have squeezed it better myself."
+  expect findings(tab)
+    == "The box|58 cm hatbox|4 cm smaller than ordered|The mattress|100% sprang back|Not one dent"
+  expect tab.count(css(".new-best")) == 1
+  expect tab.stored(:local, "bests") == as_saved([("dachshund", 5, 50, 0), ("python", 5, 58, 0)])
+
+  tab.click("Next: Gloria")
+  expect text(tab, ".ticket h2") == "Gloria the giraffe" and tab.count(css(".best")) == 0
+}
+
+test "Gloria's box is just as ordered, and her score doesn't erase one from another tab" {
+  set_time_limit(240s)
+  tab = open_game()
+
+  // This tab never hears of the other's score.
+  tab.store(:local, "bests", as_saved([("cat", 3, 70, 0)]), is_heard: false)
+  play_to_review(tab, :giraffe, plays.five_star(:giraffe))
+  expect verdict(tab)
+    == "Gloria says 5 of 5 stars: Head and shoulders above the rest, and I should know."
+  expect findings(tab)
+    == "The box|68 cm drum case|Just as ordered|The mattress|100% sprang back|Not one dent"
+  expect tab.stored(:local, "bests") == as_saved([("cat", 3, 70, 0), ("giraffe", 5, 68, 0)])
+}
+
+test "one slip costs Clive a star, which is still enough to move on" {
+  set_time_limit(240s)
+  tab = open_game()
+  best = plays.five_star(:crocodile)
+  play_to_review(tab, :crocodile, best[..24] + "######" + best[30..])
+  expect verdict(tab) == "Clive says 4 of 5 stars: What a tiny box! But I keep finding a dent."
+  expect findings(tab)
+    == "The box|70 cm drum case|2 cm smaller than ordered|"
+      + "The mattress: −1 star|99% sprang back|3 cm stayed dented"
+  expect tab.stored(:local, "bests") == as_saved([("crocodile", 4, 70, 3)])
+  expect tab.count(css("[aria-label=Clive] .earned")) == 4
+    and tab.is_focused("Next: Princess Ember")
+}
+
+test "Princess Ember's order is the last, so even five stars only offers another try" {
+  set_time_limit(240s)
+  tab = open_game()
+  play_to_review(tab, :dragon, plays.five_star(:dragon))
+  expect verdict(tab)
+    == "Princess Ember says 5 of 5 stars: I can feel every pea. You shall have half my kingdom."
+  expect findings(tab)
+    == "The box|82 cm rain barrel|2 cm smaller than ordered|The mattress|100% sprang back|Not one dent"
+  expect tab.stored(:local, "bests") == as_saved([("dragon", 5, 82, 0)])
+  expect text(tab, ".afterward button") == "Try again" and tab.is_focused("Try again")
+
+  tab.click("Try again")
+  expect text(tab, ".best") == "Your best: 5 stars, for a 82 cm box with 0 cm dented."
+}
