@@ -1,5 +1,5 @@
 // Steps that the page tests share.
-import test_tabs { BrowserTab, css, open_tab, wait }
+import test_tabs { BrowserTab, becomes_true, css, open_tab, wait }
 import ./job { Job }
 import ./orders { Order }
 import ./plays
@@ -70,6 +70,17 @@ pub fn wind_order(tab: BrowserTab, order: Order, beats: Str, look: fn(Job)) {
   }
 
   if is_down { tab.key_up("space") }
+}
+
+// Chooses an order, and holds the button down until the roll is finished. That needs few frames.
+pub fn lean_through(tab: BrowserTab, order: Order) -> Job {
+  tab.click(order.name)
+  tab.set_frame_rate(10)
+  tab.key_down("space")
+  wait(1s * order.length / order.sections_per_second)
+  expect becomes_true(3s, () => tab.is_visible("Skip"))
+  tab.key_up("space")
+  plays.played(order, "#".repeat(200))
 }
 
 pub fn text(tab: BrowserTab, selector: Str) -> Text { tab.texts(css(selector)).join("|") }

@@ -23,13 +23,13 @@ pub fn five_star(customer: Customer) -> Text {
   }
 }
 
-pub fn is_held(play: Str, position: Int) -> Bool { play.bytes.get(position / sections_per_beat) == '#' }
+pub fn is_held(play: Str, position: Int) -> Bool {
+  play.bytes.get(position / sections_per_beat) == '#'
+}
 
 pub fn played(order: Order, play: Str) -> Job {
   var job = Job(order.sections())
-  while not job.is_finished() {
-    job.tick(is_held(play, job.position))
-  }
+  while not job.is_finished() { job.tick(is_held(play, job.position)) }
 
   job
 }

@@ -45,7 +45,7 @@ fn draw(pen: Pen, size: Point, seconds: F64) {
 
   match game.phase {
     :ready | :winding | :paused => factory.draw(pen, size, scene)
-    :boxing => boxing.draw(pen, size, scene, game.box_width, game.scene_seconds)
+    :boxing => boxing.draw(pen, size, scene, game.scene_seconds)
     :opening | :reviewed => draw_bedroom(pen, size)
   }
 }

@@ -105,6 +105,8 @@ fn ordered_radius(scene: Scene) -> F64 { F64(scene.order.box_width) * 5.0 }
 
 // A ring round the spindle shows the box that was ordered.
 fn draw_ordered_box(pen: Pen, scene: Scene, text_size: F64) {
+  claim paint.tag(text: "{scene.order.box_width} cm box") called
+
   (center, radius) = (scene.pose.spindle(), ordered_radius(scene))
   color = if scene.pose.reach <= radius { paint.gold } else { guides.warning }
   paint.disc(pen, center, radius, "rgb(8 20 26 / 0.35)")

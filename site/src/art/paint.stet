@@ -73,6 +73,8 @@ pub fn words(pen: Pen, text: Str, center: Point, size: F64, color: Str) {
 
 // Draws words on a pill of their own.
 pub fn tag(pen: Pen, text: Str, center: Point, size: F64, color: Str) {
+  claim words(text: text) called
+
   set_font(pen, size)
   pill = Point { x: pen.measure_text(text).width + size * 1.3, y: size * 1.75 }
   block(pen, center - pill / 2.0, pill, color, rounding: pill.y / 2.0)
