@@ -1,4 +1,6 @@
+import test_tabs { TestColor, css, wait }
 import ../orders
+import ../player
 import ../plays
 
 test "on the bed, a section swells from packed to its full height, unless it was dented" {
@@ -15,4 +17,37 @@ test "on the bed, a section swells from packed to its full height, unless it was
 
   // Section 79 had 40 ticks of squeezing, which is 2.6 mm too far, so it loses 12 + 3 × 2.6 mm.
   expect heights[1][1].is_near(60.2, 0.3)
+}
+
+test "the bed shows all of Monty's mattress at the height that it kept, and marks just its dents"
+    with test_tabs {
+  set_time_limit(240s)
+  tab = player.open_game()
+  job = player.lean_through(tab, orders.book[2])
+  heights = Delivery(job).heights
+  tab.click("Skip")
+  tab.resize(1280, 800, pixel_ratio: 2.0)
+  wait(200ms)
+
+  // The room is 640 units high, and the bed takes 72% of its width, with 78% of the rest to its
+  // left.
+  canvas = tab.bounding_box(css("canvas"))
+  (frame, base) = (canvas.height * (1.0 - 134.0 / 640.0), canvas.height * (1.0 - 150.0 / 640.0))
+  pixels_per_mm = 0.72 * canvas.width / 4200.0 * 1.7
+  dent = TestColor { r: 194, g: 37, b: 92, a: 255 }
+  ticking = TestColor { r: 127, g: 178, b: 217, a: 255 }
+
+  is_dented = List.filled_by(420, i => job.pressed[i].squeezed_to < job.sections[i].limit)
+  for section in 14..417 by 3 {
+    // The marks are a little wider than their sections, so the edges of a dent are left out.
+    if is_dented[section - 2] != is_dented[section + 2] { continue }
+    x = canvas.width * (0.28 * 0.78 + 0.72 * (1.0 - (F64(section) + 0.5) / 420.0))
+    expect (tab.color_at(css("canvas"), x, frame) == dent) == is_dented[section]
+
+    // The surface is within two pixels of its height. Over a dented lump it's only a sliver.
+    top = base - F64(heights[section]) / 1000.0 * pixels_per_mm
+    surface = if is_dented[section] { dent } else { ticking }
+    expect [1.0, 1.5, 2.0].any(below => tab.color_at(css("canvas"), x, top + below) == surface)
+    expect tab.color_at(css("canvas"), x, top - 2.0) != surface
+  }
 }

@@ -1,0 +1,64 @@
+import test_tabs { BrowserTab, TestColor, css, wait }
+import ../orders
+import ../player
+
+const red = TestColor { r: 229, g: 56, b: 59, a: 255 }
+const gold = TestColor { r: 255, g: 201, b: 77, a: 255 }
+const ticking = TestColor { r: 127, g: 178, b: 217, a: 255 }
+const padding = TestColor { r: 185, g: 164, b: 240, a: 255 }
+
+// The color at a place that's given in millimeters from the point under the roller.
+fn color_at(tab: BrowserTab, camera: Camera, place: Point) -> TestColor {
+  pixel = camera.origin + place * camera.scale
+  tab.color_at(css("canvas"), pixel.x, pixel.y)
+}
+
+test "late in Monty's order, the red line, the ordered box and the pin are in their places"
+    with test_tabs {
+  set_time_limit(240s)
+  order = orders.book[2]
+  tab = player.open_game()
+  tab.click(order.name)
+  tab.set_frame_rate(10)
+  wait(200ms)
+  tab.key_down("space")
+  wait(17.1s)
+  tab.press("p")
+  tab.resize(1280, 800, pixel_ratio: 2.0)
+  wait(200ms)
+
+  // That was 307.8 ticks, so his last lump is on its way to the roller.
+  var job = Job(order.sections())
+  for _ in 0..306 { job.tick(true) }
+  before = Pose(job)
+  job.tick(true)
+  pose = before.toward(Pose(job), 0.8)
+  forecast = Forecast(job, order.lumps)
+  canvas = tab.bounding_box(css("canvas"))
+  camera =
+    camera_for(Scene { order, job, forecast, pose, seconds: 0.0 }, xy(canvas.width, canvas.height))
+
+  // The line and the mattress's top rise over the lump, and fall again.
+  for section in 316..380 by 3 {
+    x = (305.8 - F64(section)) * 10.0
+    expect color_at(tab, camera, xy(x, -F64(job.sections[section].limit) / 1000.0)) == red
+    expect color_at(tab, camera, xy(x, -F64(job.sections[section].height) / 1000.0 * 0.92))
+      == ticking
+  }
+
+  // The ring is dashed, and he ordered a 62 cm box.
+  dashes = [305.0, 310.0, 315.0].map(radius => {
+    List.filled_by(40, i => color_at(tab, camera, pose.spindle().around(radius, F64(i)))).has(gold)
+  })
+
+  expect dashes == [false, true, false]
+
+  // The pin's head is 44 mm off the side of the roll where the lump's middle really lands.
+  var future = copy job
+  while not future.is_finished() { future.tick(false) }
+  landed =
+    future.roll.strips.find_where(strip => strip.section == 346) else panic("it wasn't wound")
+  side = F64(job.roll.outline((landed - job.roll.strips.size) % 360)) / 1000.0
+  expect color_at(tab, camera, pose.spindle().around(side + 44.0, pose.turned - F64(landed)))
+    == padding
+}
