@@ -1,4 +1,5 @@
 import ./orders
+import ./plays
 
 fn partly_played(ticks: Int, is_held: fn(Int) -> Bool) -> Job {
   var job = Job(orders.book[0].sections())
@@ -47,4 +48,58 @@ test "the next lump is always in the forecast" {
       for _ in 0..20 { job.tick(false) }
     }
   }
+}
+
+// Lets go of a job, and checks that its lump and its next turn land as they were forecast.
+fn expect_comes_true(now: Job, lumps: [Lump], next: Lump) {
+  forecast = Forecast(now, lumps)
+  var job = copy now
+  while not job.is_finished() { job.tick(false) }
+  strips = job.roll.strips
+
+  landing = forecast.landing else panic("no lump is coming")
+  expect landing.lump == next
+    and strips.find_where(it => it.section == next.middle) == landing.strip
+
+  // A warning names something that really is beneath the lump.
+  beneath = List.filled_by(landing.strip / 360, turn => strips[landing.strip - 360 * (turn + 1)])
+  if landing.onto is some(stuffing) {
+    expect beneath.any(strip => job.sections[strip.section].stuffing == stuffing)
+  }
+
+  // There's always one if it lands on the high side of the roll, right over another lump's middle.
+  around = strips[max(landing.strip - 180, 0)..min(landing.strip + 180, strips.size)]
+  is_high_side = around.count(strip => strip.inner < strips[landing.strip].inner) > 270
+  if is_high_side
+      and beneath.any(strip => lumps.any(lump => (strip.section - lump.middle).abs() <= 6)) {
+    expect landing.onto is not none
+  }
+
+  laid = now.roll.strips.size
+  lowest = if laid < 360 {
+    55_000
+  } else {
+    now.roll.strips[laid - 360..].map(it => it.outer()).min() else panic("the roll is empty")
+  }
+
+  expect forecast.footings.size >= 30
+  for i, footing in forecast.footings {
+    expect footing.section == now.roll.section_count + i
+    expect strips.first_where(strip => strip.section == footing.section)?.inner
+      == lowest + footing.height
+  }
+}
+
+test "in every order, each lump's forecast comes true from its first tick and from its last" {
+  order = orders.book[each(0..orders.book.size)]
+  play = each("", "#".repeat(200), plays.five_star(order.customer))
+  var job = Job(order.sections())
+  for lump in order.lumps {
+    expect_comes_true(job, order.lumps, lump)
+    while job.position < lump.middle - 9 { job.tick(plays.is_held(play, job.position)) }
+    expect_comes_true(job, order.lumps, lump)
+    job.tick(plays.is_held(play, job.position))
+  }
+
+  expect Forecast(job, order.lumps).landing is none
 }
