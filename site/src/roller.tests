@@ -6,6 +6,8 @@ fn middle_of(stuffing: Stuffing) -> Section {
 
 // Starts the roller on top of the section, and then holds the button.
 fn held_on(section: Section, ticks: Int) -> Roller {
+  require section.height >= lowest_gap
+
   var roller = Roller { gap: section.height }
   for _ in 0..ticks { _ = roller.pass_over(section, true) }
   roller
