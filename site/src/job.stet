@@ -31,8 +31,7 @@ pub type Job {
       piece.foam.relaxed == @sections[i].height
     }
   }
-  // Only the roller takes thickness away, so the box is never chosen for less mattress than it
-  // left.
+  // Only the roller takes thickness away, so the box is never chosen for less than it left.
   claim every piece in @pressed { is_at_least(piece.foam, piece.squeezed_to) }
   claim every strip in @roll.strips {
     is_at_least(strip.foam, thinnest_near(@pressed, strip.section))
@@ -46,7 +45,8 @@ spec fn is_at_least(foam: Foam, thickness: Int) -> Bool {
   foam.thickness >= thickness and foam.relaxed >= thickness
 }
 
-// A section's strips ease from the section before, so either one may be the thinner.
+// A section's strips ease from the section before, so either one may be the thinner. The first
+// section's rise from nothing.
 spec fn thinnest_near(pressed: [Pressed], section: Int) -> Int {
   if 0 < section < pressed.size {
     min(pressed[section - 1].squeezed_to, pressed[section].squeezed_to)
