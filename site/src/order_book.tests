@@ -1,4 +1,5 @@
 import test_tabs { css, wait }
+import ./orders
 import ./player { heat, open_game, text }
 
 with test_tabs
@@ -30,6 +31,17 @@ test "each customer shows their own saved stars, and damaged data shows none" {
   tab.store(:local, "bests", `{"scores":{"python":{"stars":99}}}`)
   tab.reload()
   expect tab.count(css(".order-book .earned")) == 0 and tab.is_visible("Hold to start")
+}
+
+test "one damaged score doesn't cost the player another" {
+  set_time_limit(120s)
+  cat = `"cat":{"stars":5,"box_width":56,"dent_count":0}`
+  tab = open_game()
+  tab.store(:local, "bests", `{"scores":{` + cat + `,"python":{"stars":9}}}`)
+  tab.reload()
+  _ = player.lean_through(tab, orders.book[0])
+  expect tab.stored(:local, "bests")
+    == `{"scores":{` + cat + `,"dachshund":{"stars":1,"box_width":58,"dent_count":97}}}`
 }
 
 test "the page fits a phone" {
