@@ -33,6 +33,37 @@ test "each customer shows their own saved stars, and damaged data shows none" {
   expect tab.count(css(".order-book .earned")) == 0 and tab.is_visible("Hold to start")
 }
 
+// No game could have ended in any of these.
+const damaged_scores: List<Text> = [
+  `{"stars":5,"box_width":-4,"dent_count":0}`,
+  `{"stars":5,"box_width":0,"dent_count":0}`,
+  `{"stars":5,"box_width":51,"dent_count":0}`,
+  `{"stars":5,"box_width":50,"dent_count":-1}`,
+  `{"stars":0,"box_width":50,"dent_count":0}`,
+  `{"stars":6,"box_width":50,"dent_count":0}`,
+  `{"stars":"5","box_width":50,"dent_count":0}`,
+  `{"stars":5}`,
+  `[]`,
+  `null`,
+]
+
+test "whichever score is damaged, and however, the page shows just the others" {
+  set_time_limit(120s)
+  tab = open_game()
+  for round, damaged in damaged_scores {
+    victim = round % orders.book.size
+    entries = List.filled_by(orders.book.size, i => {
+      sound = `{"stars":` + "{i % 5 + 1}" + `,"box_width":90,"dent_count":0}`
+      "\"{orders.book[i].customer.name}\":" + if i == victim { damaged } else { sound }
+    })
+
+    tab.store(:local, "bests", `{"scores":{` + entries.join(",") + "}}")
+    tab.reload()
+    expect orders.book.map(order => tab.count(css("[aria-label='{order.name}'] .earned")))
+      == List.filled_by(orders.book.size, i => if i == victim { 0 } else { i % 5 + 1 })
+  }
+}
+
 test "one damaged score doesn't cost the player another" {
   set_time_limit(120s)
   cat = `"cat":{"stars":5,"box_width":56,"dent_count":0}`
