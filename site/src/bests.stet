@@ -1,5 +1,6 @@
 // The best that the player has done for each customer, as it's kept in the browser.
 import json { Json }
+import ./boxes { Width }
 import ./delivery { Stars }
 
 pub data Score { stars: Stars, box_width: Int, dent_count: Int }
@@ -19,6 +20,27 @@ pub fn Score.beats(self, other: Score) -> Bool {
 
 pub data Bests { scores: Map<Text, Score> = Map() }
 pub Bests is Json
+
+// Leaves out any score that's damaged, so that it doesn't take the others with it.
+pub fn from_saved(text: Str) -> Bests? {
+  claim if result is some(bests) {
+    every _, score in bests.scores {
+      score.box_width > 0 and score.box_width % 2 == 0 and score.dent_count >= 0
+    }
+  }
+
+  saved = try json.Tree.read_json(text)
+  var readable = copy saved
+  for entry in try saved.at("scores").as_object() {
+    if json.try_decode<Score>(entry.value.json()) is none {
+      _ = readable.remove_at(["scores", entry.name])
+    }
+  }
+
+  var bests = json.decode_saved<Bests>(readable.json()) catch _ { return none }
+  bests.scores.retain((_, score) => Width.of(score.box_width) is not none and score.dent_count >= 0)
+  bests
+}
 
 pub fn Bests.record(edit self, customer: Str, score: Score) {
   // Playing never costs a star, for this customer or any other.
@@ -52,3 +74,16 @@ test "a tie on stars goes to the smaller box, and a smaller box never outweighs 
 
   expect bests.scores.values() == [Score { stars: 4, box_width: 54, dent_count: 3 }]
 }
+
+test "every score that a game can end in reads back as it was saved" (
+  plays: List<(Text, Stars, Width, u16)>,
+) {
+  var bests = Bests {}
+  for (customer, stars, box_width, dent_count) in plays {
+    bests.record(customer, Score { stars, box_width, dent_count })
+  }
+
+  expect from_saved(json.encode(bests)) == bests
+}
+
+expect from_saved(each("", "[]", `{"scores":7}`, `{"scores":{"cat":`)) is none

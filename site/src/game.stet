@@ -28,7 +28,7 @@ pub live forecast = Forecast(@job, @order.lumps)
 pub live sent: Delivery? = if @job.is_finished() { Delivery(@job) } else { none }
 pub live review = @sent.map(it => delivery.review(it.box_width, @order.box_width, it.dent_count))
 
-live saved_bests = storage.slot("bests", Bests {})
+live saved_bests = storage.slot("bests", Bests {}, from_text: bests.from_saved)
 
 // Whether the mattress that was just finished beat an earlier one.
 pub var is_new_best = false
