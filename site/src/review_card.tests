@@ -5,6 +5,7 @@ import ./plays
 
 with test_tabs
 
+const one_star = `{"scores":{"dachshund":{"stars":1,"box_width":90,"dent_count":200}}}`
 const four_stars = `{"scores":{"dachshund":{"stars":4,"box_width":60,"dent_count":0}}}`
 
 // Plays the first order, and waits until its last section is on the spindle.
@@ -88,4 +89,22 @@ test "the review still comes when the score can't be saved" {
   tab.press("space")
   wait(35s)
   expect tab.name_of(css(".review .stars")) == "2 of 5 stars"
+}
+
+// Holds the button through Frank's order, for one star, a 58 cm box and 97 cm of dents. The page
+// has seen one best, and another tab has saved over it unheard. Returns whether it claims a new
+// best.
+fn claims_new_best(seen: Str?, saved: Str?) -> Bool {
+  tab = open_game()
+  tab.store(:local, "bests", seen)
+  tab.store(:local, "bests", saved, is_heard: false)
+  _ = player.lean_through(tab, orders.book[0])
+  tab.click("Skip")
+  expect text(tab, ".review b") == "58 cm hatbox|69% sprang back"
+  tab.count(css(".new-best")) == 1
+}
+
+test "one star isn't a new best when another tab has saved four" {
+  set_time_limit(180s)
+  expect not claims_new_best(one_star, four_stars)
 }
