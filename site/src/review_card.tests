@@ -108,3 +108,15 @@ test "one star isn't a new best when another tab has saved four" {
   set_time_limit(180s)
   expect not claims_new_best(one_star, four_stars)
 }
+
+test "a new best is one that beats what was saved, whatever the page had seen" {
+  set_time_limit(180s)
+  tie = `{"scores":{"dachshund":{"stars":1,"box_width":58,"dent_count":97}}}`
+  (seen, saved, is_new_best): (Str?, Str?, Bool) = each(
+    (none, one_star, true),
+    (four_stars, one_star, true),
+    (one_star, tie, false),
+    (one_star, none, false),
+  )
+  expect claims_new_best(seen, saved) == is_new_best
+}
