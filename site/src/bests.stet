@@ -42,7 +42,10 @@ pub fn from_saved(text: Str) -> Bests? {
   bests
 }
 
-pub fn Bests.record(edit self, customer: Str, score: Score) {
+// Returns whether the score beat an earlier one.
+pub fn Bests.record(edit self, customer: Str, score: Score) -> Bool {
+  claim result == ((old @scores).get(customer) is some(before) and score.beats(before))
+
   // Playing never costs a star, for this customer or any other.
   claim every name, before in old @scores {
     @scores.get(name) is some(after) and after.stars >= before.stars
@@ -60,8 +63,10 @@ pub fn Bests.record(edit self, customer: Str, score: Score) {
     name == customer or @scores.get(name) == (old @scores).get(name)
   }
 
-  if @scores.get(customer) is some(best) and not score.beats(best) { return }
+  if @scores.get(customer) is some(best) and not score.beats(best) { return false }
+  had_best = @scores.has(customer)
   @scores[customer] = score
+  had_best
 }
 
 test "a tie on stars goes to the smaller box, and a smaller box never outweighs a star" {
@@ -69,7 +74,7 @@ test "a tie on stars goes to the smaller box, and a smaller box never outweighs 
   for (stars, box_width, dent_count) in [
     (4, 60, 0), (4, 54, 9), (4, 54, 3), (3, 46, 30), (4, 56, 1),
   ] {
-    bests.record("cat", Score { stars, box_width, dent_count })
+    _ = bests.record("cat", Score { stars, box_width, dent_count })
   }
 
   expect bests.scores.values() == [Score { stars: 4, box_width: 54, dent_count: 3 }]
@@ -80,7 +85,7 @@ test "every score that a game can end in reads back as it was saved" (
 ) {
   var bests = Bests {}
   for (customer, stars, box_width, dent_count) in plays {
-    bests.record(customer, Score { stars, box_width, dent_count })
+    _ = bests.record(customer, Score { stars, box_width, dent_count })
   }
 
   expect from_saved(json.encode(bests)) == bests

@@ -161,6 +161,5 @@ fn save_score() {
   }
 
   customer = @order.customer.name
-  @is_new_best = best_for(@order) is some(best) and score.beats(best)
-  @saved_bests.change(it => it.record(customer, score))
+  @is_new_best = @saved_bests.change(it => it.record(customer, score))
 }
