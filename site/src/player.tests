@@ -89,3 +89,10 @@ pub fn heat(tab: BrowserTab) -> Int {
   value = tab.attribute(css("[role=meter]"), "aria-valuenow") else panic("the gauge has no value")
   value.to_int() else panic("the gauge's value isn't a number")
 }
+
+// Phones either way up, and larger windows on both sides of where the style sheet changes.
+pub const window_sizes: List<(Int, Int)> = [
+  (320, 480), (320, 568), (360, 640), (375, 539), (375, 553), (390, 660), (390, 750), (500, 540),
+  (539, 500), (540, 320), (568, 320), (640, 360), (679, 320), (680, 320), (759, 540), (759, 660),
+  (760, 539), (760, 540), (768, 1024), (844, 390), (1179, 540), (1180, 540), (1280, 800),
+]
