@@ -196,10 +196,18 @@ h1 { margin: 0; font-size: 1.35rem; white-space: nowrap }
   .game > header { flex-wrap: wrap; justify-content: space-between; gap: 0; padding: 0.25rem 0.75rem }
   h1 { font-size: 1.1rem }
   .order-book { order: 1; flex-basis: 100%; justify-content: space-between; gap: 0 }
+  .order-book button { flex: 0 1 3.4rem; padding-inline: 0 }
   .controls { grid-template-columns: minmax(0, 1fr) auto; gap: 0.5rem 1rem }
   .big-button { grid-area: 2 / 1 / 3 / 3 }
   .figures { gap: 0.9rem }
   .figures dd { font-size: 1.05rem }
+}
+
+@media (width < 400px) {
+  .controls { column-gap: 0.5rem; padding-inline: 0.75rem }
+  .figures { gap: 0.6rem }
+  .afterward { gap: 0.5rem; padding-inline: 0.5rem }
+  .afterward button { padding-inline: 0.75rem; font-size: 0.95rem }
 }
 
 @media (orientation: portrait) {
@@ -208,7 +216,7 @@ h1 { margin: 0; font-size: 1.35rem; white-space: nowrap }
 }
 
 /* A phone on its side has no height to spare. */
-@media (height < 540px) {
+@media (height < 540px) and (width >= 540px) {
   .game > header { flex-wrap: nowrap; gap: 0.75rem; padding-block: 0.1rem }
   .order-book { order: 0; flex-basis: auto; justify-content: center }
   .controls { grid-template-columns: 1fr minmax(11rem, 16rem) auto; gap: 1rem; padding-block: 0.3rem 0.5rem }
@@ -226,4 +234,12 @@ h1 { margin: 0; font-size: 1.35rem; white-space: nowrap }
   .review dl { margin: 0 }
   .review dl > div { padding: 0.1rem 0.5rem }
   .review dd { display: flex; flex-wrap: wrap; gap: 0 0.5rem }
+}
+
+/* On a small one, the title gives its room to the buttons. Screen readers still have it. */
+@media (height < 540px) and (540px <= width < 680px) {
+  h1 { position: absolute; clip-path: inset(50%) }
+  .order-book { justify-content: start }
+  .controls { column-gap: 0.6rem; padding-inline: 0.75rem }
+  .figures { gap: 0.6rem }
 }
