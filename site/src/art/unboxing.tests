@@ -1,4 +1,4 @@
-import test_tabs { TestColor, css, wait }
+import test_tabs { BrowserTab, TestColor, css, wait }
 import ../orders
 import ../player
 import ../plays
@@ -50,4 +50,35 @@ test "the bed shows all of Monty's mattress at the height that it kept, and mark
     expect [1.0, 1.5, 2.0].any(below => tab.color_at(css("canvas"), x, top + below) == surface)
     expect tab.color_at(css("canvas"), x, top - 2.0) != surface
   }
+}
+
+// Leans through an order to its review. That's a new best, which makes the card as tall as it gets.
+fn open_review(order: Order) -> (BrowserTab, Job) {
+  tab = player.open_game()
+  worst = `{"stars":1,"box_width":200,"dent_count":300}`
+  tab.store(:local, "bests", `{"scores":{"` + order.customer.name + `":` + worst + "}}")
+  job = player.lean_through(tab, order)
+  tab.click("Skip")
+  wait(500ms)
+  expect tab.is_visible("New best")
+  (tab, job)
+}
+
+// Whether the review's card reaches down over the top of the mattress, in a window of this size.
+fn is_bed_covered(tab: BrowserTab, order: Order, job: Job, size: (Int, Int)) -> Bool {
+  tab.resize(size.0, size.1)
+  (canvas, card) = (tab.bounding_box(css("canvas")), tab.bounding_box(css(".review")))
+
+  // The room is at least 760 units by 640, and the bed is 150 high and at most 1000 long.
+  zoom = min(canvas.width / 760.0, canvas.height / 640.0)
+  pixels_per_mm = min(0.72 * canvas.width, 1000.0 * zoom) / F64(order.length * 10) * 1.7
+  tallest = job.sections.map(section => section.height).max() else panic("there's no mattress")
+  top = canvas.y + canvas.height - 150.0 * zoom - F64(tallest) / 1000.0 * pixels_per_mm
+  card.y + card.height > top
+}
+
+test "on a small phone, the review leaves Frank's mattress in view" with test_tabs {
+  set_time_limit(240s)
+  (tab, job) = open_review(orders.book[0])
+  expect not is_bed_covered(tab, orders.book[0], job, (375, 553))
 }
