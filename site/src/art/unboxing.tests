@@ -82,3 +82,11 @@ test "on a small phone, the review leaves Frank's mattress in view" with test_ta
   (tab, job) = open_review(orders.book[0])
   expect not is_bed_covered(tab, orders.book[0], job, (375, 553))
 }
+
+// Frank's mattress is drawn the tallest, and Princess Ember's card has the longest heading.
+test "at every size, the review leaves the mattress in view" with test_tabs {
+  set_time_limit(240s)
+  order = orders.book[each(0, 5)]
+  (tab, job) = open_review(order)
+  expect player.window_sizes.filter(size => is_bed_covered(tab, order, job, size)) == []
+}
