@@ -224,16 +224,8 @@ h1 { margin: 0; font-size: 1.35rem; white-space: nowrap }
   .big-button button, .afterward button { height: 2.5rem; font-size: 1rem }
   .figures dd { font-size: 1rem }
   .afterward { height: 3.4rem }
-  .paper { gap: 0.1rem; padding: 0.4rem 0.75rem }
-  .paper :is(h2, q, p, b), .ticket .hint { font-size: 0.8rem }
   .ticket { inset: auto auto 0.4rem 0.5rem; width: min(29rem, 55%) }
   .ticket q { display: none }
-  .ticket .hint { padding-top: 0.2rem }
-  .review { top: 0.4rem; width: min(44rem, 100% - 1.5rem) }
-  .review .stars { font-size: 1.1rem }
-  .review dl { margin: 0 }
-  .review dl > div { padding: 0.1rem 0.5rem }
-  .review dd { display: flex; flex-wrap: wrap; gap: 0 0.5rem }
 }
 
 /* On a small one, the title gives its room to the buttons. Screen readers still have it. */
@@ -242,4 +234,17 @@ h1 { margin: 0; font-size: 1.35rem; white-space: nowrap }
   .order-book { justify-content: start }
   .controls { column-gap: 0.6rem; padding-inline: 0.75rem }
   .figures { gap: 0.6rem }
+}
+
+/* On a small screen the cards are compact, so that the review doesn't cover the bed. */
+@media (height < 540px), (width < 760px) and (height < 720px) {
+  .paper { gap: 0.1rem; padding: 0.4rem 0.75rem }
+  .paper :is(h2, q, p, b), .ticket .hint { font-size: 0.8rem }
+  .ticket .hint { padding-top: 0.2rem }
+  .review { top: 0.4rem; width: min(44rem, 100% - 1.5rem) }
+  .review header { column-gap: 0.4rem }
+  .review .stars { font-size: 1.1rem }
+  .review dl { grid-template-columns: 1fr 1fr; gap: 0.4rem; margin: 0 }
+  .review dl > div { padding: 0.1rem 0.5rem }
+  .review dd { display: flex; flex-wrap: wrap; gap: 0 0.5rem }
 }
