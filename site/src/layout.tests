@@ -50,3 +50,10 @@ test "on every screen and at every size, each button and gauge is in view and cl
   tab.click("Skip")
   expect [at_start, overheated, boxing, crowded_sizes(tab)] == [[], [], [], []]
 }
+
+test "the help opens at its beginning on a phone" {
+  tab = open_game()
+  tab.resize(375, 553)
+  tab.click("How to play")
+  expect tab.bounding_box(css(".help h2")).y >= tab.bounding_box(css(".help")).y
+}
