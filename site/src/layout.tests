@@ -57,3 +57,22 @@ test "the help opens at its beginning on a phone" {
   tab.click("How to play")
   expect tab.bounding_box(css(".help h2")).y >= tab.bounding_box(css(".help")).y
 }
+
+test "at every size, the help opens with its title and its button in view" {
+  set_time_limit(120s)
+  tab = open_game()
+  cut_off = player.window_sizes.filter(((width, height)) => {
+    tab.resize(width, height)
+    tab.click("How to play")
+    help = tab.bounding_box(css(".help"))
+    parts = tab.bounding_boxes(css(".help :is(h2, button)"))
+    tab.press("escape")
+    parts.any(part => {
+      part.y < help.y
+        or part.y + part.height > help.y + help.height
+        or part.x + part.width > help.x + help.width
+    })
+  })
+
+  expect cut_off == []
+}
