@@ -123,12 +123,23 @@ h1 { margin: 0; font-size: 1.35rem; white-space: nowrap }
   pointer-events: none;
 }
 
-.help { width: min(38rem, 100% - 1.5rem); max-width: none; color: var(--cream); background: var(--slate) }
+.help { width: min(38rem, 100% - 1.5rem); max-width: none; padding-bottom: 0; color: var(--cream); background: var(--slate) }
 .help :is(ol, ul) { display: grid; gap: 0.4rem; margin-block: 0.75rem }
 .help ol { padding-inline-start: 1.25rem }
 .help ol b { color: var(--gold) }
 .help ul { padding: 0; list-style: none }
-.help footer { display: flex; align-items: center; justify-content: space-between; white-space: pre-wrap }
+
+/* The focus starts on its button, which would otherwise scroll the help to its end. */
+.help footer {
+  position: sticky;
+  bottom: 0;
+  display: flex;
+  align-items: center;
+  justify-content: space-between;
+  padding-block: 0.75rem;
+  white-space: pre-wrap;
+  background: inherit;
+}
 
 .swatch {
   display: inline-block;
