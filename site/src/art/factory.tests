@@ -62,3 +62,42 @@ test "late in Monty's order, the red line, the ordered box and the pin are in th
   expect color_at(tab, camera, pose.spindle().around(side + 44.0, pose.turned - F64(landed)))
     == padding
 }
+
+const too_hot = TestColor { r: 255, g: 169, b: 77, a: 255 }
+
+// Holds the button on Frank's order, and pauses after a number of ticks that divides by four.
+fn paused_after(ticks: Int) -> (BrowserTab, Job) {
+  tab = player.open_game()
+  player.start(tab)
+  player.wait_ticks(ticks)
+  tab.press("p")
+  var job = Job(orders.book[0].sections())
+  for _ in 0..ticks { job.tick(true) }
+  (tab, job)
+}
+
+// Whether the word "too hot!" shows from its pill's top to its bottom, in a window of this size.
+fn is_alarm_whole(tab: BrowserTab, job: Job, size: (Int, Int)) -> Bool {
+  expect job.roller.is_overheated
+  tab.resize(size.0, size.1)
+  wait(50ms)
+  canvas = tab.bounding_box(css("canvas"))
+  order = orders.book[0]
+  forecast = Forecast(job, order.lumps)
+  scene = Scene { order, job, forecast, pose: Pose(job), seconds: 0.0 }
+  camera = camera_for(scene, xy(canvas.width, canvas.height))
+
+  // The pill is 1.75 times as tall as its text, and its edges are blurred.
+  x = -feed.roller_radius - camera.text_size() * 3.5
+  heights =
+    List.filled_by(60, i => -4.0 * F64(i)).filter(y => color_at(tab, camera, xy(x, y)) == too_hot)
+  [lowest, .., highest] = heights else return false
+  lowest - highest >= 1.75 * camera.text_size() - 8.0 - 2.0 / camera.scale
+}
+
+test "on a small phone, the lump's tag doesn't hide that the roller is too hot" with test_tabs {
+  set_time_limit(120s)
+  (tab, job) = paused_after(104)
+  expect is_alarm_whole(tab, job, (1280, 800))
+  expect is_alarm_whole(tab, job, (320, 568))
+}
