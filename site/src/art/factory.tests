@@ -101,3 +101,9 @@ test "on a small phone, the lump's tag doesn't hide that the roller is too hot" 
   expect is_alarm_whole(tab, job, (1280, 800))
   expect is_alarm_whole(tab, job, (320, 568))
 }
+
+test "at every size, the alarm can be read whether the roller is low or has lifted" with test_tabs {
+  set_time_limit(240s)
+  (tab, job) = paused_after(each(104, 72))
+  expect player.window_sizes.filter(size => not is_alarm_whole(tab, job, size)) == []
+}
