@@ -49,7 +49,6 @@ pub fn draw(pen: Pen, size: Point, scene: Scene) {
   draw_wall(pen, size)
   camera = camera_for(scene, size)
   draw_line(pen, scene, camera)
-  draw_guides(pen, scene, camera)
   taken = close_up_height(size)
   if taken > 0.0 {
     draw_close_up(pen, scene, xy(12.0, 68.0), xy(size.x - 24.0, taken - 68.0))
@@ -58,6 +57,9 @@ pub fn draw(pen: Pen, size: Point, scene: Scene) {
   width = if taken > 0.0 { size.x - 48.0 } else { min(size.x * 0.3, 400.0) }
   corner = xy(size.x - width - 36.0, 12.0)
   guides.draw_overview(pen, scene.job, scene.order.lumps, scene.pose, corner, width)
+
+  // On a small screen the overview can reach the tag and the pin, which matter more.
+  draw_guides(pen, scene, camera)
 }
 
 // On a tall screen the whole line is small, so the spare room shows the roller from close by.

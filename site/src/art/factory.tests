@@ -104,6 +104,6 @@ test "on a small phone, the lump's tag doesn't hide that the roller is too hot" 
 
 test "at every size, the alarm can be read whether the roller is low or has lifted" with test_tabs {
   set_time_limit(240s)
-  (tab, job) = paused_after(each(104, 72))
+  (tab, job) = paused_after(each(104, 76))
   expect player.window_sizes.filter(size => not is_alarm_whole(tab, job, size)) == []
 }

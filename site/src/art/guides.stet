@@ -15,6 +15,9 @@ pub const warning = "#ff8787"
 const ground = 150.0
 const tallest_hill = 105.0
 
+// A lump's tag rides this far above the belt.
+const tag_height = 205.0
+
 // Under each section of the belt, this draws the side of the roll that the section will lie on.
 pub fn draw_footings(pen: Pen, footings: [Footing], pose: Pose, left: F64, text_size: F64) {
   shown = footings.filter(footing => left - 10.0 <= pose.x_of(footing.section) <= belt_end)
@@ -33,7 +36,7 @@ pub fn draw_footings(pen: Pen, footings: [Footing], pose: Pose, left: F64, text_
   }
 
   if shown.size < 8 { return }
-  caption = xy(-text_size * 7.0, ground + text_size)
+  caption = xy(max(-text_size * 7.0, left + text_size * 5.0), ground + text_size)
   paint.words(pen, "what it will lie on", caption, text_size * 0.9, paint.mist)
 }
 
@@ -45,12 +48,14 @@ fn color_of(landing: Landing) -> Str {
 pub fn draw_tag(pen: Pen, landing: Landing, pose: Pose, left: F64, text_size: F64) {
   x = pose.x_of(landing.lump.middle)
   text = if x < left { "← {landing.verdict()}" } else { landing.verdict() }
-  paint.tag(pen, text, xy(max(x, left + text_size * 10.0), -205.0), text_size, color_of(landing))
+  paint.tag(pen, text, xy(max(x, left + text_size * 10.0), -tag_height), text_size, color_of(landing))
 }
 
-// A word appears beside the roller while something is going wrong there.
+// A word appears beside the roller while something is going wrong there. It stays below the lump's
+// tag, which takes more room as the picture shrinks.
 pub fn draw_alarm(pen: Pen, job: Job, pose: Pose, text_size: F64) {
-  place = xy(-roller_radius - text_size * 3.5, -pose.gap - roller_radius * 2.0)
+  height = min(pose.gap + roller_radius * 2.0, tag_height - text_size * 1.8)
+  place = xy(-roller_radius - text_size * 3.5, -height)
   if job.is_dented(job.position - 1) {
     paint.tag(pen, "denting!", place, text_size, warning)
   } else if job.roller.is_overheated {
