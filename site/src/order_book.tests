@@ -81,3 +81,9 @@ test "the page fits a phone" {
   button = tab.bounding_box(css("#squeeze"))
   expect not tab.overflows_horizontally(css("html")) and button.y + button.height <= 640.0
 }
+
+test "Princess Ember asks for an 84 cm box, and not a 84 cm one" {
+  tab = open_game()
+  tab.click("Princess Ember")
+  expect text(tab, ".ticket .task") == "Get 6.4 m of mattress into an 84 cm box."
+}
