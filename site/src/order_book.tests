@@ -87,3 +87,14 @@ test "Princess Ember asks for an 84 cm box, and not a 84 cm one" {
   tab.click("Princess Ember")
   expect text(tab, ".ticket .task") == "Get 6.4 m of mattress into an 84 cm box."
 }
+
+test "a best score's box has the article that its width is spoken with" {
+  set_time_limit(120s)
+  tab = open_game()
+  for width in 12..=120 by 2 {
+    score = `{"stars":1,"dent_count":0,"box_width":` + "{width}\}"
+    tab.store(:local, "bests", `{"scores":{"dachshund":` + score + "}}")
+    article = if [18, 80, 82, 84, 86, 88].has(width) { "an" } else { "a" }
+    expect text(tab, ".best") == "Your best: 1 star, for {article} {width} cm box with 0 cm dented."
+  }
+}
