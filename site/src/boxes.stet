@@ -19,6 +19,11 @@ pub fn smallest_for(wound: Roll) -> Width {
   wound.reach().ceil_div(cm) * 2
 }
 
+// A width as it stands before a noun, as in "an 84 cm box".
+pub fn with_article(width: Int) -> Text {
+  if width is 8 | 18 | 80..=89 { "an {width} cm" } else { "a {width} cm" }
+}
+
 pub table nickname(width: Int) -> Str {
   ..=48   => "cookie tin"
   49..=56 => "cake box"

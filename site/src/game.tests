@@ -12,7 +12,8 @@ fn expect_page_shows(tab: BrowserTab, order: Order, expected: Job) {
   width = boxes.smallest_for(expected.roll)
   label = tab.name_of(css("canvas"))
   if expected.is_finished() {
-    expect label == "The roll goes into a {width} cm {boxes.nickname(width)}"
+    article = if width / 10 == 8 { "an" } else { "a" }
+    expect label == "The roll goes into {article} {width} cm {boxes.nickname(width)}"
     return
   }
 
@@ -123,5 +124,5 @@ test "Princess Ember's order is the last, so even five stars only offers another
   expect text(tab, ".afterward button") == "Try again" and tab.is_focused("Try again")
 
   tab.click("Try again")
-  expect text(tab, ".best") == "Your best: 5 stars, for a 82 cm box with 0 cm dented."
+  expect text(tab, ".best") == "Your best: 5 stars, for an 82 cm box with 0 cm dented."
 }

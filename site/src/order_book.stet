@@ -1,4 +1,5 @@
 // The row of customers along the top, and the ticket for the one who's chosen.
+import ./boxes
 import ./game
 import ./orders { Customer }
 import ./review_card { StarRow }
@@ -36,10 +37,12 @@ pub view Ticket() {
   <section class="ticket paper" aria-label="The order">
     <h2>"{@order.name} the {@order.customer.name}"</h2>
     <q>{@order.request}</q>
-    <p class="task">"Get {@meters} m of mattress into a {@order.box_width} cm box."</p>
+    <p class="task">
+      "Get {@meters} m of mattress into {boxes.with_article(@order.box_width)} box."
+    </p>
     if game.best_for(@order) is some(best) {
       <p class="hint best">
-        "Your best: {best.stars.with_noun("star", "stars")}, for a {best.box_width} cm box with {best.dent_count} cm dented."
+        "Your best: {best.stars.with_noun("star", "stars")}, for {boxes.with_article(best.box_width)} box with {best.dent_count} cm dented."
       </p>
     } else {
       <p class="hint">
