@@ -10,7 +10,8 @@ import ./boxes
 import ./game
 
 live description = match (game.phase, game.forecast.landing) {
-  (:boxing, _) => "The roll goes into {boxes.with_article(game.box_width)} {boxes.nickname(game.box_width)}"
+  (:boxing, _) =>
+    "The roll goes into {boxes.with_article(game.box_width)} {boxes.nickname(game.box_width)}"
   (:opening, _) => "{game.order.name} opens the box"
   (:reviewed, _) => "{game.order.name} lies on the mattress"
   (_, some(landing)) => "The factory. Next: {landing.verdict()}"

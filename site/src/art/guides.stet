@@ -48,7 +48,13 @@ fn color_of(landing: Landing) -> Str {
 pub fn draw_tag(pen: Pen, landing: Landing, pose: Pose, left: F64, text_size: F64) {
   x = pose.x_of(landing.lump.middle)
   text = if x < left { "← {landing.verdict()}" } else { landing.verdict() }
-  paint.tag(pen, text, xy(max(x, left + text_size * 10.0), -tag_height), text_size, color_of(landing))
+  paint.tag(
+    pen,
+    text,
+    xy(max(x, left + text_size * 10.0), -tag_height),
+    text_size,
+    color_of(landing),
+  )
 }
 
 // A word appears beside the roller while something is going wrong there. It stays below the lump's
