@@ -77,11 +77,16 @@ pub fn Job.tick(edit self, is_held: Bool) {
     @pressed[i].squeezed_to == min(@sections[i].height, @roller.gap)
   }
 
-  // A roller that's let go, or is too hot, never bears down on anything.
+  // A roller that's let go, or is too hot, doesn't heat up or press any lower.
   claim if not is_held or old @roller.is_overheated {
     @roller.heat <= old @roller.heat and every i in old @pressed.size..@pressed.size {
       @pressed[i].squeezed_to >= min(@sections[i].height, old @roller.gap)
     }
+  }
+
+  // The button reaches the roller, and holding it over a section always costs heat.
+  claim if is_held and not old @roller.is_overheated and old @position < @sections.size {
+    @roller.is_overheated or @roller.heat > old @roller.heat
   }
 
   // A section leaves the roller as thin as it was squeezed, and only swells until it's wound.

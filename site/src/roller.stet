@@ -31,12 +31,25 @@ pub fn Roller.new() -> Roller { Roller {} }
 pub fn Roller.pass_over(edit self, section: Section, is_held: Bool) -> Thickness {
   claim result == min(section.height, @gap)
 
-  // A roller that's let go, or is too hot, cools and never bears down on anything.
+  // A roller that's let go, or is too hot, doesn't heat up or press any lower. It rises slowly, so
+  // it still squeezes a lump that rises faster.
   claim if not is_held or old @is_overheated {
     @heat <= old @heat and result >= min(section.height, old @gap)
   }
 
-  claim if @heat == max_heat { @is_overheated }
+  // It really does cool, and rises until it's clear of the section.
+  claim if not is_held or old @is_overheated {
+    (@heat == 0 or @heat < old @heat) and (@gap > section.height or @gap > old @gap)
+  }
+
+  // Holding it always costs heat. It gives out at its limit, and stays out until it has cooled.
+  claim if is_held and not old @is_overheated { @heat == max_heat or @heat > old @heat }
+  claim @is_overheated == (@heat == max_heat or (old @is_overheated and @heat > restart_heat))
+
+  // Holding it flattens a section that it isn't squeezing yet, unless that's already very thin.
+  claim if is_held and not old @is_overheated and old @gap == section.height > lowest_gap {
+    result < section.height
+  }
 
   resistance = max(section.height - @gap, 0) * section.stiffness / 1000
   top = max(section.height, foam_height)

@@ -7,6 +7,11 @@ import ./sound
 
 // Call this after a tick, with the roller as it was before.
 pub fn after_tick(job: Job, before: Roller) {
+  // Someone who plays by ear hears a crunch just for a dent, and a whistle just as it overheats.
+  claim before sound.crunch() { job.is_dented(job.position - 1) }
+  claim before sound.whistle() { job.roller.is_overheated and not before.is_overheated }
+  claim if job.is_dented(job.position - 1) { sound.crunch called or sound.whistle called }
+
   index = job.position - 1
   section = job.sections.get(index) else return
   if job.roller.is_overheated and not before.is_overheated {
