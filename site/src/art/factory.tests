@@ -107,3 +107,42 @@ test "at every size, the alarm can be read whether the roller is low or has lift
   (tab, job) = paused_after(each(104, 76))
   expect player.window_sizes.filter(size => not is_alarm_whole(tab, job, size)) == []
 }
+
+test "each bar is under its section, and shows the hill that the section lands on" with test_tabs {
+  set_time_limit(120s)
+  (tab, job) = paused_after(196)
+  tab.resize(1280, 800, pixel_ratio: 2.0)
+  wait(50ms)
+  var before = Job(job.sections), future = copy job
+  for _ in 0..195 { before.tick(true) }
+  while not future.is_finished() { future.tick(false) }
+
+  // The pause came four fifths of the way through a tick.
+  pose = Pose(before).toward(Pose(job), 0.8)
+  order = orders.book[0]
+  forecast = Forecast(job, order.lumps)
+  canvas = tab.bounding_box(css("canvas"))
+  camera =
+    camera_for(Scene { order, job, forecast, pose, seconds: 0.0 }, xy(canvas.width, canvas.height))
+
+  // A bar stands 150 mm below the belt. It's 6 mm tall, and four fifths of its hill's height more.
+  lowest = List.filled_by(360, i => job.roll.outline(i)).min() else panic("there's no outline")
+  var valleys = 0, hills = 0
+  for section in 192..266 by 2 {
+    landed = future.roll.strips.first_where(it => it.section == section) else panic("it's lost")
+    hill = F64(landed.inner - lowest) / 1000.0
+    (x, top) = ((194.8 - F64(section)) * 10.0, 144.0 - 0.8 * hill)
+    (inside, above) =
+      (color_at(tab, camera, xy(x, top + 3.0)), color_at(tab, camera, xy(x, top - 3.0)))
+    expect max(inside.r, inside.g) > 200 and max(above.r, above.g) < 200
+    if hill < 15.0 {
+      valleys += 1
+      expect inside.g > inside.r + 100
+    } else if hill > 75.0 {
+      hills += 1
+      expect inside.r > inside.g + 100
+    }
+  }
+
+  expect valleys > 0 and hills > 0
+}
