@@ -6,6 +6,13 @@ const red = TestColor { r: 229, g: 56, b: 59, a: 255 }
 const gold = TestColor { r: 255, g: 201, b: 77, a: 255 }
 const ticking = TestColor { r: 127, g: 178, b: 217, a: 255 }
 const padding = TestColor { r: 185, g: 164, b: 240, a: 255 }
+const too_hot = TestColor { r: 255, g: 169, b: 77, a: 255 }
+
+fn camera_of(tab: BrowserTab, order: Order, job: Job, pose: Pose) -> Camera {
+  forecast = Forecast(job, order.lumps)
+  canvas = tab.bounding_box(css("canvas"))
+  camera_for(Scene { order, job, forecast, pose, seconds: 0.0 }, xy(canvas.width, canvas.height))
+}
 
 // The color at a place that's given in millimeters from the point under the roller.
 fn color_at(tab: BrowserTab, camera: Camera, place: Point) -> TestColor {
@@ -33,10 +40,7 @@ test "late in Monty's order, the red line, the ordered box and the pin are in th
   before = Pose(job)
   job.tick(true)
   pose = before.toward(Pose(job), 0.8)
-  forecast = Forecast(job, order.lumps)
-  canvas = tab.bounding_box(css("canvas"))
-  camera =
-    camera_for(Scene { order, job, forecast, pose, seconds: 0.0 }, xy(canvas.width, canvas.height))
+  camera = camera_of(tab, order, job, pose)
 
   // The line and the mattress's top rise over the lump, and fall again.
   for section in 316..380 by 3 {
@@ -63,8 +67,6 @@ test "late in Monty's order, the red line, the ordered box and the pin are in th
     == padding
 }
 
-const too_hot = TestColor { r: 255, g: 169, b: 77, a: 255 }
-
 // Holds the button on Frank's order, and pauses after a number of ticks that divides by four.
 fn paused_after(ticks: Int) -> (BrowserTab, Job) {
   tab = player.open_game()
@@ -81,11 +83,7 @@ fn is_alarm_whole(tab: BrowserTab, job: Job, size: (Int, Int)) -> Bool {
   expect job.roller.is_overheated
   tab.resize(size.0, size.1)
   wait(50ms)
-  canvas = tab.bounding_box(css("canvas"))
-  order = orders.book[0]
-  forecast = Forecast(job, order.lumps)
-  scene = Scene { order, job, forecast, pose: Pose(job), seconds: 0.0 }
-  camera = camera_for(scene, xy(canvas.width, canvas.height))
+  camera = camera_of(tab, orders.book[0], job, Pose(job))
 
   // The pill is 1.75 times as tall as its text, and its edges are blurred.
   x = -feed.roller_radius - camera.text_size() * 3.5
@@ -119,11 +117,7 @@ test "each bar is under its section, and shows the hill that the section lands o
 
   // The pause came four fifths of the way through a tick.
   pose = Pose(before).toward(Pose(job), 0.8)
-  order = orders.book[0]
-  forecast = Forecast(job, order.lumps)
-  canvas = tab.bounding_box(css("canvas"))
-  camera =
-    camera_for(Scene { order, job, forecast, pose, seconds: 0.0 }, xy(canvas.width, canvas.height))
+  camera = camera_of(tab, orders.book[0], job, pose)
 
   // A bar stands 150 mm below the belt. It's 6 mm tall, and four fifths of its hill's height more.
   lowest = List.filled_by(360, i => job.roll.outline(i)).min() else panic("there's no outline")
