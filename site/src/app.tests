@@ -147,3 +147,20 @@ test "muting is remembered" {
   tab.click("Unmute")
   expect tab.is_visible("Mute")
 }
+
+test "the big button says that it's winding up once the tail has passed the roller" {
+  set_time_limit(240s)
+  tab = open_game()
+  tab.click("Gloria")
+  tab.set_frame_rate(10)
+  wait(200ms)
+
+  // Her belt takes 19 steps a second, so these are moments 478, 480 and 513 of 514.
+  tab.key_down("space")
+  labels = [25.2s, 100ms, 1.7s].map(time => {
+    wait(time)
+    text(tab, "#squeeze")
+  })
+
+  expect labels == ["Hold to squeeze", "Winding up…", "Winding up…"]
+}

@@ -79,6 +79,7 @@ view SqueezeButton() {
     match game.phase {
       :ready => "Hold to start"
       :paused => "Hold to carry on"
+      :winding if game.job.position >= game.order.length => "Winding up…"
       :winding if game.job.roller.is_overheated => "Cooling…"
       else => "Hold to squeeze"
     }
