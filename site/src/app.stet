@@ -8,8 +8,6 @@ import ./review_card { ReviewCard }
 import ./sound
 import ./stage { Stage }
 
-var shows_help = false
-
 view Page() {
   <main class="game dark" on.keydown={key_down(event)} on.keyup={key_up(event)}>
     <header>
@@ -29,7 +27,7 @@ view Page() {
       }
     </div>
     <Controls/>
-    if @shows_help { <Help on.close={@shows_help = false}/> }
+    if game.shows_help { <Help on.close={game.close_help()}/> }
   </main>
 }
 
@@ -60,12 +58,7 @@ fn key_up(event: KeyEvent) {
 
 // Until the review, Space works the roller wherever the focus is, and doesn't press other buttons.
 fn is_for_roller(event: KeyEvent) -> Bool {
-  event.key == " " and game.phase != :reviewed and not @shows_help
-}
-
-fn open_help() {
-  game.pause()
-  @shows_help = true
+  event.key == " " and game.phase != :reviewed and not game.shows_help
 }
 
 view Toolbar() {
@@ -90,7 +83,7 @@ view Toolbar() {
     >
       <Icon name={if sound.is_muted { icons.volume_x } else { icons.volume_2 }}/>
     </button>
-    <button class="ghost icon" aria-label="How to play" on.click={open_help()}>
+    <button class="ghost icon" aria-label="How to play" on.click={game.open_help()}>
       <Icon name={icons.circle_question_mark}/>
     </button>
   </div>

@@ -1,4 +1,5 @@
 import test_tabs { css, wait }
+import ./orders
 import ./player { heat, hold_for, open_game, start, text, wait_ticks }
 
 with test_tabs
@@ -138,6 +139,26 @@ test "the help pauses the belt, and Space closes it without starting the belt ag
   expect tab.count(css(".help .swatch")) == 5
   tab.press_in("Got it", "space")
   expect tab.count(css(".help")) == 0 and tab.is_visible("Paused")
+}
+
+test "the help holds the boxing and the opening, which carry on from where they were" {
+  set_time_limit(240s)
+  tab = open_game()
+  _ = player.lean_through(tab, orders.book[0])
+
+  // Boxing takes 4.6 seconds, and opening takes 6.4.
+  for (scene, rest) in [
+    ("The roll goes into a 58 cm hatbox", 4.2s),
+    ("Frank opens the box", 5.8s),
+  ] {
+    tab.click("How to play")
+    wait(7s)
+    tab.click("Got it")
+    wait(rest)
+    expect tab.name_of(css("canvas")) == scene
+    wait(600ms)
+    expect tab.name_of(css("canvas")) != scene
+  }
 }
 
 test "muting is remembered" {

@@ -65,6 +65,7 @@ pub fn restart() { start_order(@order_number) }
 pub live next_order = orders.book.get(@order_number + 1)
 
 pub live is_on_belt = @phase is :ready | :winding | :paused
+live is_delivering = @phase is :boxing | :opening
 
 // Pressing also starts the belt, or starts it again.
 pub fn hold(holder: Holder) {
@@ -85,7 +86,7 @@ fn let_go() {
   @was_tapped = false
 }
 
-pub fn pause() {
+fn pause() {
   let_go()
   if @phase == :winding { @phase = :paused }
 }
@@ -93,6 +94,15 @@ pub fn pause() {
 pub fn toggle_pause() {
   if @phase == :paused { @phase = :winding } else { pause() }
 }
+
+pub var shows_help = false
+
+pub fn open_help() {
+  pause()
+  @shows_help = true
+}
+
+pub fn close_help() { @shows_help = false }
 
 // A key that's let go in another window is never reported, and nobody is watching the belt either.
 task pause_when_away {
@@ -103,6 +113,7 @@ task pause_when_away {
 }
 
 pub fn advance(seconds: F64) {
+  if @shows_help and @is_delivering { return }
   before = @scene_seconds
   @scene_seconds += seconds
   match @phase {
@@ -121,7 +132,7 @@ fn begin_scene(next: Phase) {
 }
 
 pub fn show_review() {
-  if @phase is not (:boxing | :opening) { return }
+  if not @is_delivering { return }
   @phase = :reviewed
   @scene_seconds = unboxing.duration
   if @review is some(review) { sound.fanfare(review.stars) }
