@@ -35,6 +35,15 @@ pub var is_new_best = false
 
 pub fn best_for(wanted: Order) -> Score? { @saved_bests.value.scores.get(wanted.customer.name) }
 
+// The stars that this customer had before the mattress that was just finished.
+var earlier_stars = 0
+
+// A new score is saved before the review, and its stars would give that away.
+pub fn stars_shown_for(wanted: Order) -> Int {
+  if @is_delivering and wanted.customer == @order.customer { return @earlier_stars }
+  best_for(wanted)?.stars else 0
+}
+
 var holders = Set<Holder>()
 pub live is_held = not @holders.is_empty()
 
@@ -158,6 +167,7 @@ fn tick() {
 fn finish() {
   let_go()
   @last_pose = @next_pose
+  @earlier_stars = stars_shown_for(@order)
   begin_scene(:boxing)
   save_score()
 }

@@ -24,7 +24,7 @@ pub view OrderBook() {
       >
         <span class="portrait">{portrait(order.customer)}</span>
         <span class="name">{order.name}</span>
-        <StarRow count={game.best_for(order)?.stars else 0}/>
+        <StarRow count={game.stars_shown_for(order)}/>
       </button>
     }
   </nav>

@@ -1,4 +1,4 @@
-import test_tabs { css, wait }
+import test_tabs { BrowserTab, css, wait }
 import ./orders
 import ./player { heat, open_game, text }
 
@@ -59,7 +59,7 @@ test "whichever score is damaged, and however, the page shows just the others" {
 
     tab.store(:local, "bests", `{"scores":{` + entries.join(",") + "}}")
     tab.reload()
-    expect orders.book.map(order => tab.count(css("[aria-label='{order.name}'] .earned")))
+    expect row_stars(tab)
       == List.filled_by(orders.book.size, i => if i == victim { 0 } else { i % 5 + 1 })
   }
 }
@@ -97,4 +97,27 @@ test "a best score's box has the article that its width is spoken with" {
     article = if [18, 80, 82, 84, 86, 88].has(width) { "an" } else { "a" }
     expect text(tab, ".best") == "Your best: 1 star, for {article} {width} cm box with 0 cm dented."
   }
+}
+
+fn row_stars(tab: BrowserTab) -> List<Int> {
+  orders.book.map(order => tab.count(css("[aria-label='{order.name}'] .earned")))
+}
+
+test "a first score is saved at once, but its star waits for the review" {
+  set_time_limit(240s)
+  tab = open_game()
+  tab.store(:local, "bests", `{"scores":{"cat":{"stars":3,"box_width":74,"dent_count":0}}}`)
+  _ = player.lean_through(tab, orders.book[3])
+  expect row_stars(tab) == [0, 3, 0, 0, 0, 0]
+
+  // A second tab loads what a reload would.
+  other = open_game()
+  expect row_stars(other) == [0, 3, 0, 1, 0, 0]
+  other.close()
+
+  wait(5s)
+  expect tab.name_of(css("canvas")) == "Gloria opens the box"
+  expect row_stars(tab) == [0, 3, 0, 0, 0, 0]
+  tab.click("Skip")
+  expect row_stars(tab) == [0, 3, 0, 1, 0, 0]
 }

@@ -31,6 +31,7 @@ test "a well packed mattress is boxed, opened and given five stars" {
   tab.store(:local, "bests", four_stars)
   wind(tab, play)
   expect tab.name_of(css("canvas")) == "The roll goes into a 50 cm cake box"
+  expect tab.count(css(".order-book .earned")) == 4
 
   // Space does nothing now, and holding it doesn't press a button that appears later.
   tab.key_down("space")
@@ -46,7 +47,7 @@ test "a well packed mattress is boxed, opened and given five stars" {
   expect text(tab, ".review dt") == "The box|The mattress"
   expect text(tab, ".review b") == "50 cm cake box|100% sprang back"
   expect text(tab, ".review dd small") == "6 cm smaller than ordered|Not one dent"
-  expect tab.count(css(".new-best")) == 1
+  expect tab.count(css(".new-best")) == 1 and tab.count(css(".order-book .earned")) == 5
 
   tab.press("space")
   expect text(tab, ".ticket h2") == "Marmalade the cat" and tab.is_visible("Hold to start")
