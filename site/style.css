@@ -102,7 +102,7 @@ h1 { margin: 0; font-size: 1.35rem; white-space: nowrap }
 .review dl { display: grid; grid-template-columns: 1fr 1fr; gap: 0.6rem; margin: 0.4rem 0 0 }
 .review dl > div { padding: 0.5rem 0.75rem; border-radius: 8px; background: #d5efd9 }
 .review dl > .costly { background: #ffdcd2 }
-.review :is(dt, small) { font-size: 0.8rem; color: #3f5860 }
+.review :is(dt, small, .least) { font-size: 0.8rem; color: #3f5860 }
 .review dd { display: grid; margin: 0; color: var(--ink) }
 
 .stars { display: inline-flex; color: rgb(130 140 140 / 0.45) }

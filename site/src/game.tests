@@ -63,6 +63,9 @@ test "Marmalade's mattress is judged by her box and her length, and saved under 
     == "The box: −1 star|68 cm drum case|6 cm bigger than ordered|"
       + "The mattress: −3 stars|61% sprang back|145 cm stayed dented"
 
+  // It took four stars, so the one that's left needs no explaining.
+  expect tab.count(css(".least")) == 0
+
   // It's better than Frank's score, but it's her first.
   expect tab.count(css(".new-best")) == 0 and tab.is_focused("Try again")
   expect tab.stored(:local, "bests") == as_saved([("dachshund", 1, 90, 200), ("cat", 1, 68, 145)])

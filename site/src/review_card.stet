@@ -34,6 +34,9 @@ pub view ReviewCard(sent: Delivery, review: Review) {
         </small>
       </Finding>
     </dl>
+    if review.lost_to_box + review.lost_to_dents >= 5 {
+      <p class="least">"One star is the least that a review gives."</p>
+    }
   </section>
 }
 

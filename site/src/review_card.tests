@@ -121,3 +121,15 @@ test "a new best is one that beats what was saved, whatever the page had seen" {
   )
   expect claims_new_best(seen, saved) == is_new_best
 }
+
+test "a review that takes five stars says that one is the least" {
+  set_time_limit(240s)
+  tab = open_game()
+  _ = player.lean_through(tab, orders.book[3])
+  tab.click("Skip")
+  expect text(tab, ".review dt") == "The box: −2 stars|The mattress: −3 stars"
+  expect text(tab, ".review b") == "78 cm drum case|77% sprang back"
+  expect text(tab, ".review dd small") == "10 cm bigger than ordered|108 cm stayed dented"
+  expect tab.name_of(css(".review .stars")) == "1 of 5 stars"
+  expect text(tab, ".least") == "One star is the least that a review gives."
+}
