@@ -29,15 +29,24 @@ fn Camera.left(self) -> F64 { -@origin.x / @scale }
 // Words stay the same size on the screen, however far away the camera is.
 fn Camera.text_size(self) -> F64 { (@scale * 20.0).clamp(12.0, 15.0) / @scale }
 
-// The camera backs away as the roll grows, to keep all of it in view.
+// The overview ends a little above this, in pixels from the top of the screen.
+const under_overview = 62.0
+
+// The camera backs away as the roll grows, to keep all of it in view, and the ring's bottom too.
 pub fn camera_for(scene: Scene, screen: Point) -> Camera {
   corner = xy(0.0, close_up_height(screen))
   size = screen - corner
   pose = scene.pose
   radius = max(pose.reach, ordered_radius(scene))
   (left, right) = (if size.x < size.y * 1.3 { 340.0 } else { 720.0 }, spindle_x + radius + 30.0)
-  (above, below) = (290.0, max(pose.depth + pose.reach + 40.0, 200.0 + radius * 0.7))
-  scale = min(size.x / (left + right), size.y / (above + below))
+  below = max(pose.depth + radius + 40.0, 200.0 + radius * 0.7)
+
+  // On a low screen, the roll would reach up behind the overview.
+  rise = max(pose.reach - pose.depth, 0.0)
+  headroom = max(under_overview - corner.y, 0.0)
+  tallest = min(size.y / (290.0 + below), max(size.y - headroom, 1.0) / (rise + below))
+  scale = min(size.x / (left + right), tallest)
+  above = max(290.0, rise + headroom / scale)
   spare = size - xy(left + right, above + below) * scale
   Camera {
     origin: corner + xy(left * scale + spare.x * 0.7, above * scale + spare.y * 0.75),

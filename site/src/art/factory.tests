@@ -1,6 +1,7 @@
 import test_tabs { BrowserTab, TestColor, css, wait }
 import ../orders
 import ../player
+import ../plays
 
 const red = TestColor { r: 229, g: 56, b: 59, a: 255 }
 const gold = TestColor { r: 255, g: 201, b: 77, a: 255 }
@@ -139,4 +140,46 @@ test "each bar is under its section, and shows the hill that the section lands o
   }
 
   expect valleys > 0 and hills > 0
+}
+
+// The pictures of the window sizes 1280 by 800, 844 by 390, 540 by 320, 320 by 480 and 390 by 750.
+const picture_sizes: List<Point> = [
+  xy(1280.0, 660.0), xy(844.0, 290.0), xy(540.0, 224.0), xy(320.0, 268.0), xy(390.0, 538.0),
+]
+
+test "all through every order, the roll is below the overview and the ring's bottom is in view" {
+  order = orders.book[each(0..orders.book.size)]
+  beats = each("", "#".repeat(200), plays.five_star(order.customer))
+  var job = Job(order.sections())
+  forecast = Forecast(job, order.lumps)
+  while not job.is_finished() {
+    job.tick(plays.is_held(beats, job.position))
+    pose = Pose(job)
+    for size in picture_sizes {
+      camera = camera_for(Scene { order, job, forecast, pose, seconds: 0.0 }, size)
+      middle = camera.origin.y + pose.depth * camera.scale
+
+      // The overview is 46 pixels high, and 12 from the top.
+      expect middle - pose.reach * camera.scale > 58.0
+      expect middle + max(pose.reach, F64(order.box_width) * 5.0) * camera.scale < size.y - 2.0
+    }
+  }
+}
+
+test "at 1280 by 800, the ordered ring is drawn all the way round its bottom" with test_tabs {
+  set_time_limit(120s)
+  (tab, job) = paused_after(196)
+  tab.resize(1280, 800, pixel_ratio: 2.0)
+  wait(50ms)
+  var before = Job(job.sections)
+  for _ in 0..195 { before.tick(true) }
+  pose = Pose(before).toward(Pose(job), 0.8)
+  camera = camera_of(tab, orders.book[0], job, pose)
+
+  // The stand hides the very bottom, and the ring is dashed.
+  for first in [167, 186] {
+    expect List
+      .filled_by(8, i => color_at(tab, camera, pose.spindle().around(280.0, F64(first + i))))
+      .has(gold)
+  }
 }
