@@ -7,8 +7,8 @@ import ./bests { Bests, Score }
 import ./boxes
 import ./delivery { Delivery }
 import ./forecast { Forecast }
-import ./job { Job }
 import ./orders { Order }
+import ./play { Play }
 import ./sound
 import ./soundtrack
 
@@ -21,7 +21,8 @@ pub var order_number = 0
 pub live order = orders.book[@order_number]
 
 pub var phase = Phase.ready
-pub var job = Job(orders.book[0].sections())
+var current = Play(orders.book[0].sections())
+pub live job = @current.job
 pub live box_width = boxes.smallest_for(@job.roll)
 pub live forecast = Forecast(@job, @order.lumps)
 
@@ -62,7 +63,7 @@ pub fn pose() -> Pose { @last_pose.toward(@next_pose, @tick_share) }
 
 pub fn start_order(number: Int) {
   @order_number = number
-  @job = Job(@order.sections())
+  @current = Play(@order.sections())
   @last_pose = @next_pose
   @tick_share = 0.0
   @phase = :ready
@@ -158,7 +159,7 @@ fn run_belt(seconds: F64) {
 fn tick() {
   @last_pose = @next_pose
   roller_before = @job.roller
-  @job.tick(@is_held or @was_tapped)
+  @current.step(@is_held or @was_tapped)
   soundtrack.after_tick(@job, roller_before)
   @was_tapped = false
   if @job.is_finished() { finish() }

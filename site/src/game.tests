@@ -1,6 +1,7 @@
 // Frank's order is played in review_card.tests. These play each of the others to its end.
 import json
 import test_tabs { BrowserTab, css }
+import ./job { Job }
 import ./player { heat, open_game, text }
 import ./orders { Customer }
 import ./plays

@@ -1,6 +1,7 @@
 // Recorded plays, which the other tests share.
 import ./job { Job }
 import ./orders { Customer, Order }
+import ./play { Play }
 
 // Each character of a play covers this many sections, and "#" means that the button is held. That's
 // about a fifth of a second, so a person could play it.
@@ -32,4 +33,12 @@ pub fn played(order: Order, play: Str) -> Job {
   while not job.is_finished() { job.tick(is_held(play, job.position)) }
 
   job
+}
+
+// Plays an order to its end, asking at each moment whether the button is down for the next step.
+pub fn recorded(order: Order, is_down: fn(Int) -> Bool) -> Play {
+  var made = Play(order.sections())
+  while not made.job.is_finished() { made.step(is_down(made.job.position)) }
+
+  made
 }
