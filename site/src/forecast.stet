@@ -72,7 +72,7 @@ fn is_high(strips: [Strip], index: Int) -> Bool {
 fn lump_beneath(strips: [Strip], index: Int, lumps: [Lump]) -> Stuffing? {
   for turns in 1..=index / strips_per_turn {
     section = strips[index - turns * strips_per_turn].section
-    found = lumps.first_where(lump => (section - lump.middle).abs() * 3 <= lump.stuffing.width)
+    found = lumps.first_where(lump => lump.bulges_at(section))
     if found is some(lump) { return lump.stuffing }
   }
 

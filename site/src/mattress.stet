@@ -30,6 +30,9 @@ pub data Lump { stuffing: Stuffing, middle: Int }
 
 pub fn Lump.covers(self, index: Int) -> Bool { (index - @middle).abs() * 2 < @stuffing.width }
 
+// Whether a section is in the lump's middle two thirds, which is the part that makes a pile.
+pub fn Lump.bulges_at(self, index: Int) -> Bool { (index - @middle).abs() * 3 <= @stuffing.width }
+
 // The leading end is a wedge, so that the second turn can climb onto the first. The other is blunt.
 const nose_length = 24
 const tail_length = 6

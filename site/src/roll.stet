@@ -76,6 +76,17 @@ pub fn Roll.reach(self) -> Int {
   farthest
 }
 
+// The number of the strip that reaches farthest, and so rules out a smaller box.
+pub fn Roll.farthest_strip(self) -> Int? {
+  claim (result is none) == @strips.is_empty()
+  claim if result is some(i) {
+    0 <= i < @strips.size and every strip in @strips { strip.outer() <= @strips[i].outer() }
+  }
+
+  reach = @reach()
+  @strips.find_where(strip => strip.outer() == reach)
+}
+
 // Winds on the next section. The fatter the roll is there, the less of a turn that takes.
 pub fn Roll.wind(edit self, foam: Foam, length: Int) {
   claim @section_count == old @section_count + 1

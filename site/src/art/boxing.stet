@@ -62,9 +62,8 @@ fn draw_roll(pen: Pen, scene: Scene, is_fitted: Bool) {
   ribbon.draw(pen, slices, scene.order.lumps)
 
   // The point that rules out a smaller box is circled.
-  reach = scene.job.roll.reach()
-  if is_fitted and strips.find_where(strip => strip.outer() == reach) is some(farthest) {
-    place = Point {}.around(millimeters(reach), turned - F64(farthest))
+  if is_fitted and scene.job.roll.farthest_strip() is some(farthest) {
+    place = Point {}.around(millimeters(strips[farthest].outer()), turned - F64(farthest))
     paint.ring(pen, place, 26.0, paint.ink, 9.0)
     paint.ring(pen, place, 26.0, paint.gold, 5.0)
   }
