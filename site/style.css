@@ -196,6 +196,39 @@ h1 { margin: 0; font-size: 1.35rem; white-space: nowrap }
 .figures { display: flex; gap: 1.75rem; margin: 0 }
 .figures dd { margin: 0; font-size: 1.35rem; font-weight: 700; white-space: nowrap }
 
+/* A replay */
+
+.game:has(.replay-bar) { grid-template-rows: auto minmax(0, 1fr) auto }
+.game:has(.replay-bar) .picture { cursor: default }
+.replay-buttons { display: flex; gap: 0.5rem }
+.replay-buttons button { flex: 1 1 auto; height: 2.75rem; padding-inline: 0.5rem; border-radius: 2rem }
+
+.timeline {
+  display: grid;
+  grid-column: 1 / -1;
+  grid-template-columns: auto 1fr;
+  align-items: center;
+  column-gap: 0.5rem;
+}
+
+.timeline b { font-variant-numeric: tabular-nums; white-space: nowrap }
+.legend { display: flex; justify-self: end; gap: 0.6rem; margin: 0; padding: 0; font-size: 0.8rem; list-style: none }
+.legend li { margin: 0; white-space: nowrap }
+.timeline .pressed { color: var(--good) }
+.timeline .dented { color: #ff6b9d }
+.timeline .overheated { color: #ffa94d }
+
+/* The track stops half a thumb from each end, so that the thumb's middle points at the moment. */
+.track { --thumb: 12px; position: relative; grid-column: 1 / -1; height: 2rem }
+.track svg, .track input { position: absolute; inset: 0; margin: auto }
+.track svg { width: calc(100% - var(--thumb)); height: 18px; fill: currentColor; background: var(--slate) }
+.track g { fill: currentColor }
+.track input { width: 100%; height: 100%; appearance: none; background: none; cursor: pointer; touch-action: none }
+.track input::-webkit-slider-runnable-track { height: auto; background: none }
+.track input::-moz-range-track { background: none }
+.track input::-webkit-slider-thumb { appearance: none; width: var(--thumb); height: 1.75rem; margin: 0; border: 2px solid var(--ink); border-radius: 6px; background: var(--cream) }
+.track input::-moz-range-thumb { box-sizing: border-box; width: var(--thumb); height: 1.75rem; border: 2px solid var(--ink); border-radius: 6px; background: var(--cream) }
+
 @media (width < 1180px) {
   .order-book button { grid-template-columns: auto; justify-items: center; padding: 0.1rem 0.3rem 0.35rem }
   .order-book .portrait { grid-row: auto; font-size: 1.15rem }
@@ -210,15 +243,24 @@ h1 { margin: 0; font-size: 1.35rem; white-space: nowrap }
   .order-book button { flex: 0 1 3.4rem; padding-inline: 0 }
   .controls { grid-template-columns: minmax(0, 1fr) auto; gap: 0.5rem 1rem }
   .big-button { grid-area: 2 / 1 / 3 / 3 }
+  .replay-bar { row-gap: 0.2rem; padding-block: 0.3rem 0.5rem }
+  .replay-buttons { grid-area: 3 / 1 / 4 / 3 }
+  .replay-buttons button { height: 2.25rem }
+  .timeline b, .legend { font-size: 0.75rem }
   .figures { gap: 0.9rem }
   .figures dd { font-size: 1.05rem }
+}
+
+@media (width < 520px) {
+  .afterward { gap: 0.5rem; padding-inline: 0.5rem }
+  .afterward button { padding-inline: 0.75rem; font-size: 0.95rem }
 }
 
 @media (width < 400px) {
   .controls { column-gap: 0.5rem; padding-inline: 0.75rem }
   .figures { gap: 0.6rem }
-  .afterward { gap: 0.5rem; padding-inline: 0.5rem }
-  .afterward button { padding-inline: 0.75rem; font-size: 0.95rem }
+  .afterward { gap: 0.25rem; padding-inline: 0.25rem }
+  .afterward button { padding-inline: 0.55rem; font-size: 0.85rem }
 }
 
 @media (orientation: portrait) {
@@ -231,7 +273,13 @@ h1 { margin: 0; font-size: 1.35rem; white-space: nowrap }
   .game > header { flex-wrap: nowrap; gap: 0.75rem; padding-block: 0.1rem }
   .order-book { order: 0; flex-basis: auto; justify-content: center }
   .controls { grid-template-columns: 1fr minmax(11rem, 16rem) auto; gap: 1rem; padding-block: 0.3rem 0.5rem }
-  .big-button { grid-area: auto }
+  .big-button, .replay-buttons { grid-area: auto }
+  .replay-bar { row-gap: 0; padding-block: 0.1rem 0.25rem }
+  .replay-buttons button { height: 2.25rem }
+  .timeline { grid-template-columns: 6.75rem 1fr auto }
+  .timeline b, .legend { font-size: 0.75rem }
+  .track { grid-area: 1 / 2 }
+  .legend { display: grid; gap: 0; font-size: 0.65rem; line-height: 1 }
   .big-button button, .afterward button { height: 2.5rem; font-size: 1rem }
   .figures dd { font-size: 1rem }
   .afterward { height: 3.4rem }

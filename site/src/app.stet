@@ -39,6 +39,11 @@ fn key_down(event: KeyEvent) {
     event.prevent_default()
   }
 
+  if game.is_replaying and moment_for(event.key) is some(moment) {
+    event.prevent_default()
+    game.go_to(moment)
+  }
+
   if event.repeat { return }
   match event.key {
     " " if game.is_on_belt => {
@@ -51,27 +56,38 @@ fn key_down(event: KeyEvent) {
   }
 }
 
+// The slider's keys work wherever the focus is, such as on a finding that was just chosen.
+fn moment_for(key: Str) -> Int? {
+  last = (try game.opened).steps.size
+  match key {
+    "ArrowLeft" | "ArrowDown" => max(game.job.position - 1, 0)
+    "ArrowRight" | "ArrowUp" => min(game.job.position + 1, last)
+    "Home" => 0
+    "End" => last
+    else => none
+  }
+}
+
 fn key_up(event: KeyEvent) {
   if is_for_roller(event) { event.prevent_default() }
   game.release(:key(event.key))
 }
 
-// Until the review, Space works the roller wherever the focus is, and doesn't press other buttons.
+// Except at the review, Space is the roller's wherever the focus is, and doesn't press other
+// buttons.
 fn is_for_roller(event: KeyEvent) -> Bool {
   event.key == " " and game.phase != :reviewed and not game.shows_help
 }
 
 view Toolbar() {
-  live is_paused = game.phase == :paused
-
   <div class="toolbar">
     <button
       class="ghost icon"
-      aria-label={if @is_paused { "Carry on" } else { "Pause" }}
-      disabled={game.phase is not (:winding | :paused)}
+      aria-label={if game.is_paused { "Carry on" } else { "Pause" }}
+      disabled={not (game.is_running or game.can_carry_on)}
       on.click={game.toggle_pause()}
     >
-      <Icon name={if @is_paused { icons.play } else { icons.pause }}/>
+      <Icon name={if game.is_paused { icons.play } else { icons.pause }}/>
     </button>
     <button class="ghost icon" aria-label="Start over" on.click={game.restart()}>
       <Icon name={icons.rotate_ccw}/>

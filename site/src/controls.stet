@@ -1,6 +1,7 @@
 // The bar under the picture, with the big button and the gauges.
 import ./game
 import ./roller
+import ./timeline { Timeline }
 
 // Anything inside this acts as the button, for a mouse or a finger.
 pub view Pressable(children: view(), ...div) {
@@ -24,6 +25,15 @@ pub view Controls() {
       <Pressable class="big-button"><SqueezeButton/></Pressable>
       <Figures/>
     </footer>
+  } else if game.is_replaying and game.opened is some(replay) {
+    <footer class="controls replay-bar">
+      <Timeline replay={replay}/>
+      <HeatGauge/>
+      <div class="replay-buttons">
+        <button on.click={game.close_replay()}>"Back"</button>
+      </div>
+      <Figures/>
+    </footer>
   } else {
     <footer class="afterward">
       if game.phase == :reviewed {
@@ -39,6 +49,7 @@ pub view Controls() {
 view WhatNext() {
   live moves_on = game.next_order is not none and (game.review?.stars else 0) >= 4
 
+  <button on.click={game.replay_reviewed()}>"Replay"</button>
   <button class.primary={not @moves_on} autofocus={not @moves_on} on.click={game.restart()}>
     "Try again"
   </button>

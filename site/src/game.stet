@@ -9,10 +9,19 @@ import ./delivery { Delivery }
 import ./forecast { Forecast }
 import ./orders { Order }
 import ./play { Play }
+import ./replay { Replay }
 import ./sound
 import ./soundtrack
 
-pub type Phase = ready | winding | paused | boxing | opening | reviewed
+pub type Phase =
+  | ready
+  | winding
+  | paused
+  | boxing
+  | opening
+  | reviewed
+  | replay_stopped
+  | replay_running
 
 // Several things can hold the button at once, and it's down until the last of them lets go.
 pub type Holder = key(name: Text) | pointer(id: Int)
@@ -21,6 +30,8 @@ pub var order_number = 0
 pub live order = orders.book[@order_number]
 
 pub var phase = Phase.ready
+
+// The play that's on show. In a replay, it goes as far as the moment that's on show.
 var current = Play(orders.book[0].sections())
 pub live job = @current.job
 pub live box_width = boxes.smallest_for(@job.roll)
@@ -61,13 +72,22 @@ pub var scene_seconds = 0.0
 
 pub fn pose() -> Pose { @last_pose.toward(@next_pose, @tick_share) }
 
-pub fn start_order(number: Int) {
-  @order_number = number
-  @current = Play(@order.sections())
+// Shows a play just as it stands, with the button up and nothing left over from the last one.
+fn show(take shown: Play, next: Phase) {
+  @current = shown
+  @phase = next
+  settle()
+  let_go()
+}
+
+fn settle() {
   @last_pose = @next_pose
   @tick_share = 0.0
-  @phase = :ready
-  let_go()
+}
+
+pub fn start_order(number: Int) {
+  @order_number = number
+  show(Play(@order.sections()), :ready)
 }
 
 pub fn restart() { start_order(@order_number) }
@@ -98,11 +118,48 @@ fn let_go() {
 
 fn pause() {
   let_go()
-  if @phase == :winding { @phase = :paused }
+  match @phase {
+    :winding => @phase = :paused
+    :replay_running => stop_replay()
+    else => return
+  }
 }
 
+pub live is_running = @phase is :winding | :replay_running
+pub live is_paused = @phase is :paused | :replay_stopped
+pub live can_carry_on = @is_paused and not @job.is_finished()
+
 pub fn toggle_pause() {
-  if @phase == :paused { @phase = :winding } else { pause() }
+  if not @can_carry_on { return pause() }
+  @phase = if @phase == :paused { :winding } else { :replay_running }
+}
+
+// The replay that was opened last, and the phase that it was opened in.
+pub var opened: Replay? = none
+var opened_from = Phase.reviewed
+pub live is_replaying = @phase is :replay_stopped | :replay_running
+
+fn open_replay(whole: Play) {
+  sound.wake()
+  @opened = Replay(@order, whole)
+  @opened_from = @phase
+  go_to(0)
+}
+
+pub fn replay_reviewed() { open_replay(@current) }
+
+pub fn go_to(moment: Int) {
+  if @opened is some(replay) { show(replay.whole.at(moment), :replay_stopped) }
+}
+
+// The picture lags up to a step behind while it runs, so this brings it up to the moment.
+fn stop_replay() {
+  @phase = :replay_stopped
+  settle()
+}
+
+pub fn close_replay() {
+  if @opened is some(replay) { show(replay.whole, @opened_from) }
 }
 
 pub var shows_help = false
@@ -127,7 +184,7 @@ pub fn advance(seconds: F64) {
   before = @scene_seconds
   @scene_seconds += seconds
   match @phase {
-    :winding => run_belt(seconds)
+    :winding | :replay_running => run_belt(seconds)
     :boxing if @scene_seconds >= boxing.duration => begin_scene(:opening)
     :boxing => soundtrack.during_boxing(before, @scene_seconds)
     :opening if @scene_seconds >= unboxing.duration => show_review()
@@ -150,7 +207,7 @@ pub fn show_review() {
 
 fn run_belt(seconds: F64) {
   @tick_share += seconds * F64(@order.sections_per_second)
-  while @tick_share >= 1.0 and @phase == :winding {
+  while @tick_share >= 1.0 and @is_running {
     @tick_share -= 1.0
     tick()
   }
@@ -159,10 +216,15 @@ fn run_belt(seconds: F64) {
 fn tick() {
   @last_pose = @next_pose
   roller_before = @job.roller
-  @current.step(@is_held or @was_tapped)
+  @current.step(match @opened {
+    some(replay) if @is_replaying => replay.whole.presses[@job.position]
+    else => @is_held or @was_tapped
+  })
+
   soundtrack.after_tick(@job, roller_before)
   @was_tapped = false
-  if @job.is_finished() { finish() }
+  if not @job.is_finished() { return }
+  if @is_replaying { stop_replay() } else { finish() }
 }
 
 fn finish() {

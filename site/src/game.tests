@@ -125,7 +125,7 @@ test "Princess Ember's order is the last, so even five stars only offers another
   expect findings(tab)
     == "The box|82 cm rain barrel|2 cm smaller than ordered|The mattress|100% sprang back|Not one dent"
   expect tab.stored(:local, "bests") == as_saved([("dragon", 5, 82, 0)])
-  expect text(tab, ".afterward button") == "Try again" and tab.is_focused("Try again")
+  expect text(tab, ".afterward button") == "Replay|Try again" and tab.is_focused("Try again")
 
   tab.click("Try again")
   expect text(tab, ".best") == "Your best: 5 stars, for an 82 cm box with 0 cm dented."

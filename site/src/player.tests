@@ -1,5 +1,6 @@
 // Steps that the page tests share.
 import test_tabs { BrowserTab, becomes_true, css, open_tab, wait }
+import ./boxes
 import ./job { Job }
 import ./orders { Order }
 import ./plays
@@ -97,3 +98,20 @@ pub const window_sizes: List<(Int, Int)> = [
   (680, 320), (759, 540), (759, 660), (760, 539), (760, 540), (768, 1024), (844, 390), (1179, 540),
   (1180, 540), (1280, 800),
 ]
+
+// The held play is Marmalade's order, with the button held from start to finish.
+pub fn review_held_play(tab: BrowserTab) {
+  _ = lean_through(tab, orders.book[1])
+  tab.click("Skip")
+}
+
+// What a replay shows: its step, the box so far, the ordered box, the dents and the heat.
+pub fn moment(tab: BrowserTab) -> Text { "{text(tab, "#step, .figures dd")}|{heat(tab)}" }
+
+// The same, as the rules alone have it after some of an order's presses.
+pub fn expected_moment(order: Order, presses: [Bool]) -> Text {
+  var job = Job(order.sections())
+  for is_held in presses { job.tick(is_held) }
+  "Step {presses.size} of {order.length + 34}|{boxes.smallest_for(job.roll)} cm|"
+    + "{order.box_width} cm|{job.dent_count()} cm|{job.roller.heat}"
+}

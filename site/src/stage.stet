@@ -45,7 +45,8 @@ fn draw(pen: Pen, size: Point, seconds: F64) {
   }
 
   match game.phase {
-    :ready | :winding | :paused => factory.draw(pen, size, scene)
+    :ready | :winding | :paused | :replay_stopped | :replay_running =>
+      factory.draw(pen, size, scene)
     :boxing => boxing.draw(pen, size, scene, game.scene_seconds)
     :opening | :reviewed => draw_bedroom(pen, size)
   }

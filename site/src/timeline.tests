@@ -1,0 +1,113 @@
+import test_tabs { BrowserTab, css, wait }
+import ./job { Job }
+import ./orders
+import ./player { heat, moment, open_game, text }
+
+with test_tabs
+
+fn held_moment(steps: Size) -> Text {
+  player.expected_moment(orders.book[1], List.filled(steps, true))
+}
+
+// The first and last step of each mark in one of the track's lanes.
+fn marks(tab: BrowserTab, lane: Str) -> List<(Int, Int)> {
+  track = tab.bounding_box(css(".track svg"))
+  tab.bounding_boxes(css(".track .{lane} rect")).map(mark => {
+    ends = [mark.x, mark.x + mark.width].map(x => (x - track.x) / track.width * 414.0)
+    (ends[0].round().to_int_clamped() + 1, ends[1].round().to_int_clamped())
+  })
+}
+
+test "the held play's replay shows each moment, and goes back to the same review" {
+  set_time_limit(240s)
+  tab = open_game()
+  tab.store(:local, "bests", `{"scores":{"cat":{"stars":1,"box_width":90,"dent_count":200}}}`)
+  player.review_held_play(tab)
+  (review, saved) = (tab.screen(), tab.stored(:local, "bests"))
+  expect tab.is_visible("New best")
+
+  tab.click("Replay")
+  wait(1s)
+  expect moment(tab) == "Step 0 of 414|12 cm|62 cm|0 cm|0" and tab.is_focused("Moment")
+  tab.press("left")
+  expect text(tab, "#step") == "Step 0 of 414"
+  tab.type("Moment", "19")
+  expect text(tab, "#step, #box, #dents") == "Step 19 of 414|12 cm|0 cm"
+  tab.press("right")
+  expect text(tab, "#step, #box, #dents") == "Step 20 of 414|12 cm|1 cm"
+  tab.press("end")
+  tab.press("right")
+  expect text(tab, "#step, #box, #dents") == "Step 414 of 414|68 cm|145 cm"
+  tab.type("Moment", "80")
+  expect text(tab, "#box, #dents") == "22 cm|53 cm" and tab.is_visible("Overheated")
+  tab.press_in("Back", "left")
+  expect moment(tab) == held_moment(79) and tab.value("Moment") == "79"
+  tab.press("home")
+  expect moment(tab) == held_moment(0)
+
+  // The track has a mark for just the steps at which each thing happened.
+  (pressed, dented, overheated) =
+    (marks(tab, "pressed"), marks(tab, "dented"), marks(tab, "overheated"))
+  expect pressed == [(1, 414)]
+  var job = Job(orders.book[1].sections())
+  for step in 1..=414 {
+    dents = job.dent_count()
+    job.tick(true)
+    expect dented.any(((first, last)) => first <= step <= last) == (job.dent_count() > dents)
+    expect overheated.any(((first, last)) => first <= step <= last) == job.roller.is_overheated
+  }
+
+  tab.click("Back")
+  expect tab.screen() == review and tab.stored(:local, "bests") == saved
+}
+
+test "a replay runs at the belt's speed until it's stopped or ends, and can't be squeezed" {
+  set_time_limit(240s)
+  tab = open_game()
+  player.review_held_play(tab)
+  tab.click("Replay")
+
+  // Marmalade's belt takes 17 steps a second.
+  tab.press("p")
+  wait(2.1s)
+  tab.click("Pause")
+  wait(1s)
+  expect moment(tab) == held_moment(35)
+
+  // The pause button has the focus, and Space mustn't press it.
+  tab.press("space")
+  tab.click(css("canvas"))
+  wait(1s)
+  expect moment(tab) == held_moment(35)
+
+  tab.click("Carry on")
+  wait(1.1s)
+  tab.click("How to play")
+  wait(1s)
+  tab.click("Got it")
+  expect moment(tab) == held_moment(53)
+
+  tab.type("Moment", "400")
+  tab.press("p")
+  wait(6s)
+  tab.press("p")
+  wait(1s)
+  expect moment(tab) == held_moment(414) and tab.is_disabled("Carry on")
+
+  // The mouse drags the slider, and so does a finger, which also stops it.
+  width = tab.bounding_box("Moment").width
+  tab.point_at("Moment", width - 6.0, 16.0)
+  tab.pointer_down()
+  tab.point_at("Moment", width / 2.0, 16.0)
+  tab.pointer_up()
+  expect moment(tab) == held_moment(207)
+  tab.press("p")
+  tab.finger_down("Moment", width / 2.0, 16.0)
+  tab.finger_move("Moment", 6.0 + (width - 12.0) / 3.0, 16.0)
+  tab.finger_up()
+  wait(1s)
+  expect moment(tab) == held_moment(138)
+
+  tab.press("r")
+  expect tab.is_visible("Hold to start") and heat(tab) == 0
+}
