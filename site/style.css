@@ -198,8 +198,28 @@ h1 { margin: 0; font-size: 1.35rem; white-space: nowrap }
 
 /* A replay */
 
-.game:has(.replay-bar) { grid-template-rows: auto minmax(0, 1fr) auto }
-.game:has(.replay-bar) .picture { cursor: default }
+.game:has(.findings) { grid-template-rows: auto minmax(0, 1fr) auto auto }
+.game:has(.findings) .picture { cursor: default }
+
+.findings { display: flex; flex-wrap: wrap; align-items: center; gap: 0.2rem; padding: 0.3rem 0.5rem 0; font-size: 0.75rem }
+.findings :is(h2, h3, p) { margin: 0; font: inherit; color: var(--mist) }
+.findings h2 { display: none }
+.findings button { min-height: 1.5rem; padding: 0 0.4rem; font-size: inherit; font-weight: 400; white-space: nowrap }
+
+/* A wide window has room for the findings beside the picture. */
+@media (width >= 540px) and (orientation: landscape) {
+  .game:has(.findings) { grid-template: auto minmax(0, 1fr) auto / minmax(0, 1fr) auto }
+  .game > :is(header, footer) { grid-column: 1 / -1 }
+  .findings { flex-flow: column; align-items: stretch; gap: 2px; overflow-y: auto; padding-block: 0 }
+  .findings button { flex: none }
+}
+
+@media (width >= 760px) and (height >= 540px) {
+  .findings { gap: 0.4rem; padding: 0.5rem 1rem 0; font-size: 0.9rem }
+  .findings h2 { display: block; font: 700 1.1rem var(--font-heading); color: var(--cream) }
+  .findings button { min-height: 2.25rem; padding-inline: 0.75rem }
+}
+
 .replay-buttons { display: flex; gap: 0.5rem }
 .replay-buttons button { flex: 1 1 auto; height: 2.75rem; padding-inline: 0.5rem; border-radius: 2rem }
 

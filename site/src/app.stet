@@ -1,6 +1,7 @@
 // The page: its layout and its keys.
 import icons { Icon }
 import ./controls { Controls, Pressable }
+import ./findings { Findings }
 import ./game
 import ./help { Help }
 import ./order_book { OrderBook, Ticket }
@@ -26,6 +27,7 @@ view Page() {
         else => {}
       }
     </div>
+    if game.is_replaying and game.opened is some(replay) { <Findings replay={replay}/> }
     <Controls/>
     if game.shows_help { <Help on.close={game.close_help()}/> }
   </main>

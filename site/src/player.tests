@@ -115,3 +115,5 @@ pub fn expected_moment(order: Order, presses: [Bool]) -> Text {
   "Step {presses.size} of {order.length + 34}|{boxes.smallest_for(job.roll)} cm|"
     + "{order.box_width} cm|{job.dent_count()} cm|{job.roller.heat}"
 }
+
+pub fn findings(tab: BrowserTab) -> Text { text(tab, ".findings :is(button, p)") }

@@ -105,8 +105,13 @@ fn draw_line(pen: Pen, scene: Scene, camera: Camera) {
 }
 
 fn draw_guides(pen: Pen, scene: Scene, camera: Camera) {
-  landing = scene.forecast.landing else return
   paint.placed(pen, camera.origin, camera.scale, 0.0, () => {
+    // Only a replay stays in the factory once the roll is finished.
+    if scene.job.is_finished() {
+      guides.draw_highest_side(pen, scene.job.roll, scene.pose, camera.text_size())
+    }
+
+    landing = scene.forecast.landing else return
     guides.draw_arrow(pen, landing, scene.job, scene.pose)
     guides.draw_tag(pen, landing, scene.pose, camera.left(), camera.text_size())
   })

@@ -183,3 +183,29 @@ test "at 1280 by 800, the ordered ring is drawn all the way round its bottom" wi
       .has(gold)
   }
 }
+
+// Whether the picture is gold at a few places between the spindle and the roll's highest point.
+fn is_line_drawn(tab: BrowserTab, job: Job) -> Bool {
+  wait(200ms)
+  pose = Pose(job)
+  camera = camera_of(tab, orders.book[1], job, pose)
+  degrees = List.filled_by(360, i => i).max_by(i => job.roll.outline(359 - i)) else panic("no roll")
+  [0.1, 0.4, 0.7, 1.0].all(share => {
+    color_at(tab, camera, pose.spindle().around(pose.reach * share, F64(degrees))) == gold
+  })
+}
+
+test "a replay's last moment has a line to the highest point, however it's reached" with test_tabs {
+  set_time_limit(240s)
+  tab = player.open_game()
+  player.review_held_play(tab)
+  tab.click("Replay")
+  tab.resize(1280, 800)
+  whole = plays.recorded(orders.book[1], _ => true)
+  tab.press("end")
+  expect is_line_drawn(tab, whole.job)
+  tab.press("left")
+  expect not is_line_drawn(tab, whole.at(413).job)
+  tab.press("p")
+  expect is_line_drawn(tab, whole.job)
+}

@@ -3,6 +3,7 @@ import browser
 import ../forecast { Footing, Landing }
 import ../job { Job }
 import ../mattress { Lump }
+import ../roll { Roll }
 import ./feed { belt_end, roller_radius }
 import ./paint { Pen }
 import ./point { Point, ease, millimeters, xy }
@@ -80,6 +81,16 @@ pub fn draw_arrow(pen: Pen, landing: Landing, job: Job, pose: Pose) {
     paint.disc(pen, xy(0.0, -36.0), 14.0, paint.ink)
     paint.disc(pen, xy(0.0, -36.0), 11.0, ribbon.colors(landing.lump.stuffing).0)
   })
+}
+
+// A line from the spindle to the point that sets the box's size, which is circled as in the boxing.
+pub fn draw_highest_side(pen: Pen, wound: Roll, pose: Pose, text_size: F64) {
+  farthest = wound.farthest_strip() else return
+  tip = pose.spindle().around(pose.reach, pose.turned - F64(farthest))
+  for (color, width) in [(paint.ink, 0.45), (paint.gold, 0.25)] {
+    paint.line(pen, [pose.spindle(), tip], color, width * text_size)
+    paint.ring(pen, tip, 26.0, color, width * text_size)
+  }
 }
 
 // The whole mattress in miniature, with a mark for the roller. What has passed it is dimmed.
