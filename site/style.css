@@ -97,7 +97,9 @@ h1 { margin: 0; font-size: 1.35rem; white-space: nowrap }
 
 .review header { display: flex; flex-wrap: wrap; align-items: center; gap: 0.25rem 0.75rem }
 .review .stars { margin-inline-start: auto; font-size: 1.6rem }
-.new-best { padding: 0.1rem 0.6rem; border-radius: 1rem; font-size: 0.8rem; font-weight: 700; background: var(--gold) }
+.new-best, .practice { padding: 0.1rem 0.6rem; border-radius: 1rem; font-size: 0.8rem; font-weight: 700; background: var(--gold) }
+.practice { color: var(--ink); background: var(--good) }
+.stage > .practice { position: absolute; inset: auto auto 0.4rem 0.5rem; pointer-events: none }
 .review q { font-size: 1.05rem }
 .review dl { display: grid; grid-template-columns: 1fr 1fr; gap: 0.6rem; margin: 0.4rem 0 0 }
 .review dl > div { padding: 0.5rem 0.75rem; border-radius: 8px; background: #d5efd9 }

@@ -26,6 +26,7 @@ view Page() {
         }
         else => {}
       }
+      if game.is_practice and game.phase != :reviewed { <span class="practice">"Practice"</span> }
     </div>
     if game.is_replaying and game.opened is some(replay) { <Findings replay={replay}/> }
     <Controls/>

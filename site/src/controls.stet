@@ -31,6 +31,9 @@ pub view Controls() {
       <HeatGauge/>
       <div class="replay-buttons">
         <button on.click={game.close_replay()}>"Back"</button>
+        <button class="primary" disabled={game.job.is_finished()} on.click={take_over()}>
+          "Take over"
+        </button>
       </div>
       <Figures/>
     </footer>
@@ -43,6 +46,11 @@ pub view Controls() {
       }
     </footer>
   }
+}
+
+fn take_over() {
+  game.take_over()
+  Window.focus("squeeze")
 }
 
 // The suggested button moves on after a good review, and otherwise tries again.

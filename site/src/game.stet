@@ -87,10 +87,17 @@ fn settle() {
 
 pub fn start_order(number: Int) {
   @order_number = number
+  @takeover = none
   show(Play(@order.sections()), :ready)
 }
 
-pub fn restart() { start_order(@order_number) }
+// Where the player last took over from a replay. It's none in a real play.
+var takeover: Play? = none
+pub live is_practice = @takeover is not none
+
+pub fn restart() {
+  if @takeover is some(from) { show(from, :paused) } else { start_order(@order_number) }
+}
 
 pub live next_order = orders.book.get(@order_number + 1)
 
@@ -156,6 +163,12 @@ pub fn go_to(moment: Int) {
 fn stop_replay() {
   @phase = :replay_stopped
   settle()
+}
+
+pub fn take_over() {
+  if @job.is_finished() { panic("there's nothing left to take over") }
+  @takeover = @current
+  restart()
 }
 
 pub fn close_replay() {
@@ -232,7 +245,7 @@ fn finish() {
   @last_pose = @next_pose
   @earlier_stars = stars_shown_for(@order)
   begin_scene(:boxing)
-  save_score()
+  if @is_practice { @is_new_best = false } else { save_score() }
 }
 
 // The score is saved at once, so that it isn't lost if the player leaves before the review.

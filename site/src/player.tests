@@ -117,3 +117,7 @@ pub fn expected_moment(order: Order, presses: [Bool]) -> Text {
 }
 
 pub fn findings(tab: BrowserTab) -> Text { text(tab, ".findings :is(button, p)") }
+
+pub fn all_saved(tab: BrowserTab) -> List<(Text, Text?)> {
+  tab.stored_keys(:local).sorted().map(key => (key, tab.stored(:local, key)))
+}

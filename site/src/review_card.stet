@@ -19,6 +19,7 @@ pub view ReviewCard(sent: Delivery, review: Review) {
     <header>
       <h2>"{@order.name} says"</h2>
       if game.is_new_best { <span class="new-best">"New best"</span> }
+      if game.is_practice { <span class="practice">"Practice"</span> }
       <StarRow count={review.stars}/>
     </header>
     <q>{review.remark(@order.customer)}</q>

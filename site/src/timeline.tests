@@ -38,6 +38,7 @@ test "the held play's replay shows each moment, and goes back to the same review
   tab.press("end")
   tab.press("right")
   expect text(tab, "#step, #box, #dents") == "Step 414 of 414|68 cm|145 cm"
+  expect tab.is_disabled("Take over")
   tab.type("Moment", "80")
   expect text(tab, "#box, #dents") == "22 cm|53 cm" and tab.is_visible("Overheated")
   tab.press_in("Back", "left")
