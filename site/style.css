@@ -86,6 +86,7 @@ h1 { margin: 0; font-size: 1.35rem; white-space: nowrap }
 
 .ticket .task { font-weight: 700 }
 .ticket .hint { padding-top: 0.5rem; border-top: 2px dashed #d9c9a3; font-size: 0.9rem }
+.ticket button { justify-self: start; pointer-events: auto }
 .limit { color: #c92a2a }
 
 .review {

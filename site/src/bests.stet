@@ -1,10 +1,20 @@
 // The best that the player has done for each customer, as it's kept in the browser.
 import json { Json }
 import ./boxes { Width }
-import ./delivery { Stars }
+import ./delivery { Delivery, Stars }
+import ./job { Job }
+import ./orders { Order }
 
 pub data Score { stars: Stars, box_width: Int, dent_count: Int }
 pub Score is Json
+
+pub fn Score.new(order: Order, finished: Job) -> Score {
+  require finished.is_finished()
+
+  sent = Delivery(finished)
+  stars = delivery.review(sent.box_width, order.box_width, sent.dent_count).stars
+  Score { stars, box_width: sent.box_width, dent_count: sent.dent_count }
+}
 
 // More stars win, then a smaller box, and then fewer dents.
 pub fn Score.beats(self, other: Score) -> Bool {

@@ -87,6 +87,16 @@ test "a better score in practice isn't saved, and starting over returns to the l
   tab.click("Marmalade")
   expect tab.is_visible("Hold to start") and tab.count(css(".practice")) == 0
   expect player.all_saved(tab) == saved
+
+  tab.reload()
+  tab.click("Marmalade")
+  ticket = tab.screen()
+  tab.click("Replay my best")
+  expect text(tab, "#step") == "Step 0 of 414"
+  tab.press("end")
+  expect text(tab, "#box, #dents") == "68 cm|145 cm"
+  tab.click("Back")
+  expect tab.screen() == ticket and player.all_saved(tab) == saved
 }
 
 test "a play that's taken over from its very start is still practice" {

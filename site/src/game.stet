@@ -9,6 +9,7 @@ import ./delivery { Delivery }
 import ./forecast { Forecast }
 import ./orders { Order }
 import ./play { Play }
+import ./recordings { Recordings }
 import ./replay { Replay }
 import ./sound
 import ./soundtrack
@@ -41,11 +42,17 @@ pub live sent: Delivery? = if @job.is_finished() { Delivery(@job) } else { none 
 pub live review = @sent.map(it => delivery.review(it.box_width, @order.box_width, it.dent_count))
 
 live saved_bests = storage.slot("bests", Bests {}, from_text: bests.from_saved)
+live saved_recordings = storage.slot("recordings", Recordings {}, from_text: recordings.from_saved)
 
 // Whether the mattress that was just finished beat an earlier one.
 pub var is_new_best = false
 
 pub fn best_for(wanted: Order) -> Score? { @saved_bests.value.scores.get(wanted.customer.name) }
+
+pub live best_play: Play? = match best_for(@order) {
+  some(best) => @saved_recordings.value.play_for(@order, best)
+  none => none
+}
 
 // The stars that this customer had before the mattress that was just finished.
 var earlier_stars = 0
@@ -155,6 +162,10 @@ fn open_replay(whole: Play) {
 
 pub fn replay_reviewed() { open_replay(@current) }
 
+pub fn replay_best() {
+  if @best_play is some(best) { open_replay(best) }
+}
+
 pub fn go_to(moment: Int) {
   if @opened is some(replay) { show(replay.whole.at(moment), :replay_stopped) }
 }
@@ -172,7 +183,8 @@ pub fn take_over() {
 }
 
 pub fn close_replay() {
-  if @opened is some(replay) { show(replay.whole, @opened_from) }
+  if @opened_from == :ready { return restart() }
+  if @opened is some(replay) { show(replay.whole, :reviewed) }
 }
 
 pub var shows_help = false
@@ -250,13 +262,13 @@ fn finish() {
 
 // The score is saved at once, so that it isn't lost if the player leaves before the review.
 fn save_score() {
-  (some(finished), some(verdict)) = (@sent, @review) else panic("the job isn't finished")
-  score = Score {
-    stars: verdict.stars,
-    box_width: finished.box_width,
-    dent_count: finished.dent_count,
-  }
+  (wanted, finished) = (@order, @current)
+  (customer, score) = (wanted.customer.name, Score(wanted, finished.job))
+  (earlier, has_beaten) = @saved_bests.change(it => {
+    before: Score? = it.scores.get(customer)
+    (before, it.record(customer, score))
+  })
 
-  customer = @order.customer.name
-  @is_new_best = @saved_bests.change(it => it.record(customer, score))
+  @saved_recordings.change(it => it.record(wanted, finished, earlier))
+  @is_new_best = has_beaten
 }

@@ -84,6 +84,11 @@ test "Monty's new best replaces his own score, and leads on to Gloria" {
   expect tab.count(css(".new-best")) == 1
   expect tab.stored(:local, "bests") == as_saved([("dachshund", 5, 50, 0), ("python", 5, 58, 0)])
 
+  // Its presses are saved with it, step for step.
+  presses =
+    List.filled_by(454, i => if plays.is_held(plays.five_star(:python), i) { "#" } else { "." })
+  expect tab.stored(:local, "recordings") == `{"presses":{"python":"` + presses.join("") + `"}}`
+
   tab.click("Next: Gloria")
   expect text(tab, ".ticket h2") == "Gloria the giraffe" and tab.count(css(".best")) == 0
 }

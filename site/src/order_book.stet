@@ -44,6 +44,9 @@ pub view Ticket() {
       <p class="hint best">
         "Your best: {best.stars.with_noun("star", "stars")}, for {boxes.with_article(best.box_width)} box with {best.dent_count} cm dented."
       </p>
+      if game.best_play is not none {
+        <button class="primary small" on.click={game.replay_best()}>"Replay my best"</button>
+      }
     } else {
       <p class="hint">
         "Hold "<kbd>"Space"</kbd>" or the big button to squeeze. Let go before the "

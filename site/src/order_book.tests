@@ -1,3 +1,4 @@
+import json
 import test_tabs { BrowserTab, css, wait }
 import ./orders
 import ./player { heat, open_game, text }
@@ -120,4 +121,71 @@ test "a first score is saved at once, but its star waits for the review" {
   expect row_stars(tab) == [0, 3, 0, 0, 0, 0]
   tab.click("Skip")
   expect row_stars(tab) == [0, 3, 0, 1, 0, 0]
+}
+
+const held_score = `"cat":{"stars":1,"box_width":68,"dent_count":145}`
+
+test "an old score counts without a replay, until a real play ties it" {
+  set_time_limit(400s)
+  tab = open_game()
+  tab.store(:local, "bests", `{"scores":{` + held_score + "}}")
+  tab.click("Marmalade")
+  expect text(tab, ".best") == "Your best: 1 star, for a 68 cm box with 145 cm dented."
+  expect not tab.is_visible("Replay my best")
+
+  player.review_held_play(tab)
+  expect tab.count(css(".new-best")) == 0
+  tab.click("Try again")
+  expect tab.is_visible("Replay my best")
+  expect player.all_saved(tab) == [
+    ("bests", `{"scores":{` + held_score + "}}"),
+    ("recordings", `{"presses":{"cat":"` + "#".repeat(414) + `"}}`),
+  ]
+}
+
+test "a tie leaves the replay that another tab saved, though this one never heard of it" {
+  set_time_limit(400s)
+  tab = open_game()
+  theirs = `{"presses":{"cat":"` + "#".repeat(400) + ".".repeat(14) + `"}}`
+  tab.store(:local, "bests", `{"scores":{` + held_score + "}}", is_heard: false)
+  tab.store(:local, "recordings", theirs, is_heard: false)
+  player.review_held_play(tab)
+  expect tab.stored(:local, "recordings") == theirs and tab.count(css(".new-best")) == 0
+  tab.click("Try again")
+  expect tab.is_visible("Replay my best")
+}
+
+test "a score whose presses are wrong or damaged has no replay, and Frank keeps his" {
+  set_time_limit(240s)
+  tab = open_game()
+  frank = `"dachshund":{"stars":1,"box_width":58,"dent_count":97}`
+  tab.store(
+    :local,
+    "bests",
+    `{"scores":{"cat":{"stars":3,"box_width":74,"dent_count":0},` + frank + "}}",
+  )
+
+  for (presses, is_offered) in [
+    (json.quote("#".repeat(19) + ".".repeat(395)), true),
+    (json.quote("#".repeat(414)), false),
+    (json.quote("#".repeat(19)), false),
+    (json.quote("what?"), false),
+    (Text("[1,2]"), false),
+    (Text("null"), false),
+  ] {
+    his = json.quote("#".repeat(354))
+    tab.store(:local, "recordings", `{"presses":{"cat":` + presses + `,"dachshund":` + his + "}}")
+    saved = player.all_saved(tab)
+    tab.reload()
+    expect row_stars(tab) == [1, 3, 0, 0, 0, 0]
+    tab.click("Replay my best")
+    tab.press("end")
+    expect text(tab, "#step, #box, #dents") == "Step 354 of 354|58 cm|97 cm"
+    tab.click("Marmalade")
+    expect text(tab, ".best") == "Your best: 3 stars, for a 74 cm box with 0 cm dented."
+    expect tab.is_visible("Replay my best") == is_offered and player.all_saved(tab) == saved
+  }
+
+  tab.store(:local, "recordings", "not even JSON")
+  expect row_stars(tab) == [1, 3, 0, 0, 0, 0] and not tab.is_visible("Replay my best")
 }

@@ -1,9 +1,13 @@
 // Steps that the page tests share.
+import json
 import test_tabs { BrowserTab, becomes_true, css, open_tab, wait }
+import ./bests { Bests, Score }
 import ./boxes
 import ./job { Job }
 import ./orders { Order }
+import ./play { Play }
 import ./plays
+import ./recordings { Recordings }
 
 // The window is small, since painting takes most of a test's time.
 pub fn open_game() -> BrowserTab {
@@ -120,4 +124,14 @@ pub fn findings(tab: BrowserTab) -> Text { text(tab, ".findings :is(button, p)")
 
 pub fn all_saved(tab: BrowserTab) -> List<(Text, Text?)> {
   tab.stored_keys(:local).sorted().map(key => (key, tab.stored(:local, key)))
+}
+
+// Saves a play as its customer's only best, as the page would, and opens that customer's ticket.
+pub fn save_best(tab: BrowserTab, order: Order, finished: Play) {
+  var scores = Bests {}, presses = Recordings {}
+  _ = scores.record(order.customer.name, Score(order, finished.job))
+  presses.record(order, finished, none)
+  tab.store(:local, "bests", json.encode(scores))
+  tab.store(:local, "recordings", json.encode(presses))
+  tab.click(order.name)
 }

@@ -1,0 +1,62 @@
+// The presses that made each customer's best. They're kept apart from the scores, so that no damage
+// to them can cost a score, and so that an older page in another tab can still read the scores.
+import json { Json }
+import ./bests { Score }
+import ./job { roller_to_spindle }
+import ./orders { Order }
+import ./play { Play }
+
+// Each text has a character for each step: "#" if the button was down, and "." if it was up.
+pub data Recordings { presses: Map<Text, Text> = Map() }
+pub Recordings is Json
+
+// Leaves out any entry that isn't text, so that it doesn't take the others with it.
+pub fn from_saved(text: Str) -> Recordings? {
+  saved = try json.Tree.read_json(text)
+  var found = Recordings {}
+  for entry in try saved.at("presses").as_object() {
+    if entry.value.as_text() is some(presses) { found.presses[entry.name] = presses }
+  }
+
+  found
+}
+
+fn written(finished: Play) -> Text {
+  var text = ""
+  for is_held in finished.presses {
+    text.push(if is_held { '#' } else { '.' })
+  }
+
+  text
+}
+
+// Plays saved presses again, and only believes them if they end in the score that they go with.
+fn played_to(best: Score, order: Order, text: Str) -> Play? {
+  if text.size != order.length + roller_to_spindle { return none }
+  var again = Play(order.sections())
+  for mark in text.bytes {
+    if mark is not ('#' | '.') { return none }
+    again.step(mark == '#')
+  }
+
+  if Score(order, again.job) == best { again } else { none }
+}
+
+// The play that made this best, if it's known.
+pub fn Recordings.play_for(self, order: Order, best: Score) -> Play? {
+  played_to(best, order, try @presses.get(order.customer.name))
+}
+
+// Keeps a real play's presses if it's the best now, or ties a best that has none. `earlier` is the
+// customer's best from before this play.
+pub fn Recordings.record(edit self, order: Order, finished: Play, earlier: Score?) {
+  require finished.job.is_finished()
+
+  score = Score(order, finished.job)
+  is_kept = match earlier {
+    some(best) => score.beats(best) or (score == best and @play_for(order, best) is none)
+    none => true
+  }
+
+  if is_kept { @presses[order.customer.name] = written(finished) }
+}
