@@ -86,7 +86,8 @@ h1 { margin: 0; font-size: 1.35rem; white-space: nowrap }
 
 .ticket .task { font-weight: 700 }
 .ticket .hint { padding-top: 0.5rem; border-top: 2px dashed #d9c9a3; font-size: 0.9rem }
-.ticket button { justify-self: start; pointer-events: auto }
+.ticket .hint:has(button) { display: flex; align-items: center; justify-content: space-between; gap: 0.4rem }
+.ticket button { flex: 0 0 5rem; padding: 0.2rem; font-size: 0.8rem; line-height: 1.2; white-space: normal; pointer-events: auto }
 .limit { color: #c92a2a }
 
 .review {
@@ -101,6 +102,7 @@ h1 { margin: 0; font-size: 1.35rem; white-space: nowrap }
 .new-best, .practice { padding: 0.1rem 0.6rem; border-radius: 1rem; font-size: 0.8rem; font-weight: 700; background: var(--gold) }
 .practice { color: var(--ink); background: var(--good) }
 .stage > .practice { position: absolute; inset: auto auto 0.4rem 0.5rem; pointer-events: none }
+.review .least { flex: 1 1 100%; text-align: end }
 .review q { font-size: 1.05rem }
 .review dl { display: grid; grid-template-columns: 1fr 1fr; gap: 0.6rem; margin: 0.4rem 0 0 }
 .review dl > div { padding: 0.5rem 0.75rem; border-radius: 8px; background: #d5efd9 }
@@ -223,6 +225,7 @@ h1 { margin: 0; font-size: 1.35rem; white-space: nowrap }
   .findings button { min-height: 2.25rem; padding-inline: 0.75rem }
 }
 
+.findings button, .replay-buttons :not(.primary) { background-color: var(--slate) }
 .replay-buttons { display: flex; gap: 0.5rem }
 .replay-buttons button { flex: 1 1 auto; height: 2.75rem; padding-inline: 0.5rem; border-radius: 2rem }
 
@@ -323,10 +326,18 @@ h1 { margin: 0; font-size: 1.35rem; white-space: nowrap }
   .paper { gap: 0.1rem; padding: 0.4rem 0.75rem }
   .paper :is(h2, q, p, b), .ticket .hint { font-size: 0.8rem }
   .ticket .hint { padding-top: 0.2rem }
+  .ticket:has(button) { top: auto; bottom: 0.4rem }
   .review { top: 0.4rem; width: min(44rem, 100% - 1.5rem) }
-  .review header { column-gap: 0.4rem }
+  .review header { gap: 0 0.4rem }
+  .review .least { flex: 0 1 auto }
   .review .stars { font-size: 1.1rem }
   .review dl { grid-template-columns: 1fr 1fr; gap: 0.4rem; margin: 0 }
   .review dl > div { padding: 0.1rem 0.5rem }
   .review dd { display: flex; flex-wrap: wrap; gap: 0 0.5rem }
+}
+
+/* A ticket that has a button keeps clear of the roller and the spindle, even on the smallest phones. */
+@media (width < 360px), (width < 760px) and (height < 600px) {
+  .ticket:has(button) q { display: none }
+  .ticket:has(button) p { font-size: 0.75rem; line-height: 1.3 }
 }

@@ -1,6 +1,14 @@
 // How the page fits its window.
-import test_tabs { BrowserTab, becomes_true, css, wait }
+import test_tabs { BoundingBox, BrowserTab, becomes_true, css, wait }
+import ./art/factory
+import ./art/point { Point, xy }
+import ./art/pose { Pose }
+import ./forecast { Forecast }
+import ./job { Job }
+import ./orders { Order }
+import ./play { Play }
 import ./player { open_game, text }
+import ./plays
 
 with test_tabs
 
@@ -11,21 +19,23 @@ test "the help's button is in view on a small phone that's on its side" {
   expect button.x + button.width <= 568.0
 }
 
-// Returns the window sizes at which a button or a gauge is cut off, or lies on another.
+// Whether a button or a gauge is cut off, or lies on another.
+fn is_crowded(tab: BrowserTab, width: Int, height: Int) -> Bool {
+  parts = tab.bounding_boxes(css("button, .heat > *, .figures > div, .timeline > *, .findings > *"))
+  parts.any(part => {
+    part.x < 0.0
+      or part.x + part.width > F64(width) + 0.5
+      or part.y < 0.0
+      or part.y + part.height > F64(height) + 0.5
+      or parts.any(other => other != part and other.overlaps(part))
+  })
+}
+
 fn crowded_sizes(tab: BrowserTab) -> List<(Int, Int)> {
   var crowded = List<(Int, Int)>()
   for (width, height) in player.window_sizes {
     tab.resize(width, height)
-    parts = tab.bounding_boxes(css("button, .heat > *, .figures > div"))
-    is_crowded = parts.any(part => {
-      part.x < 0.0
-        or part.x + part.width > F64(width) + 0.5
-        or part.y < 0.0
-        or part.y + part.height > F64(height) + 0.5
-        or parts.any(other => other != part and other.overlaps(part))
-    })
-
-    if is_crowded { crowded.push((width, height)) }
+    if is_crowded(tab, width, height) { crowded.push((width, height)) }
   }
 
   tab.resize(640, 480)
@@ -75,4 +85,62 @@ test "at every size, the help opens with its title and its button in view" {
   })
 
   expect cut_off == []
+}
+
+// Monty's play has six findings, which is as many as a search of 24,000 plays found. Princess
+// Ember's has the largest roll.
+fn awkward_play(order: Order) -> Play {
+  beats = if order.customer == :python { "###.####.##.##.#.#.#.#####.#.####.#######." } else { "#" }
+  plays.recorded(order, moment => beats.bytes.get(moment / 12) == '#')
+}
+
+fn distance(box: BoundingBox, point: Point) -> F64 {
+  nearest = xy(point.x.clamp(box.x, box.x + box.width), point.y.clamp(box.y, box.y + box.height))
+  (point.x - nearest.x).hypot(point.y - nearest.y)
+}
+
+// Whether the roller and all of the roll are in the picture, with nothing over them.
+fn is_machine_in_view(tab: BrowserTab, order: Order, job: Job) -> Bool {
+  canvas = tab.bounding_box(css("canvas"))
+  (pose, forecast) = (Pose(job), Forecast(job, order.lumps))
+  scene = factory.Scene { order, job, forecast, pose, seconds: 0.0 }
+  camera = factory.camera_for(scene, xy(canvas.width, canvas.height))
+  var covers = tab.bounding_boxes(css("button, .ticket, .practice, .findings, footer"))
+  if canvas.height >= 224.0 {
+    // This is the overview, which takes up to 30% of the width.
+    x = canvas.x + canvas.width * 0.7 - 36.0
+    covers.push(BoundingBox { x, y: canvas.y + 12.0, width: canvas.width, height: 46.0 })
+  }
+
+  [(xy(0.0, -pose.gap - 42.0), 42.0), (pose.spindle(), pose.reach)].all(((middle, radius)) => {
+    (center, reach) = (camera.origin + middle * camera.scale, radius * camera.scale)
+    reach <= center.x <= canvas.width - reach
+      and reach <= center.y <= canvas.height - reach
+      and camera.scale > 0.1
+      and covers.all(cover => distance(cover, center + xy(canvas.x, canvas.y)) >= reach)
+  })
+}
+
+// Returns the window sizes at which the page is crowded, or the roller or the roll is out of view.
+fn spoiled_sizes(tab: BrowserTab, order: Order, job: Job) -> List<(Int, Int)> {
+  player.window_sizes.filter(((width, height)) => {
+    tab.resize(width, height)
+    is_crowded(tab, width, height) or not is_machine_in_view(tab, order, job)
+  })
+}
+
+test "at every size, the new ticket, a replay and practice fit, and leave the machine in view" {
+  set_time_limit(400s)
+  (order, finding_count) = each((orders.book[2], 6), (orders.book[5], 4))
+  whole = awkward_play(order)
+  tab = open_game()
+  player.save_best(tab, order, whole)
+  ticket = spoiled_sizes(tab, order, whole.at(0).job)
+  tab.click("Replay my best")
+  expect tab.count(css(".findings button")) == finding_count
+  tab.type("Moment", "{order.length}")
+  late = whole.at(order.length).job
+  replay = spoiled_sizes(tab, order, late)
+  tab.click("Take over")
+  expect [ticket, replay, spoiled_sizes(tab, order, late)] == [[], [], []]
 }

@@ -41,12 +41,14 @@ pub view Ticket() {
       "Get {@meters} m of mattress into {boxes.with_article(@order.box_width)} box."
     </p>
     if game.best_for(@order) is some(best) {
-      <p class="hint best">
-        "Your best: {best.stars.with_noun("star", "stars")}, for {boxes.with_article(best.box_width)} box with {best.dent_count} cm dented."
-      </p>
-      if game.best_play is not none {
-        <button class="primary small" on.click={game.replay_best()}>"Replay my best"</button>
-      }
+      <div class="hint">
+        <p class="best">
+          "Your best: {best.stars.with_noun("star", "stars")}, for {boxes.with_article(best.box_width)} box with {best.dent_count} cm dented."
+        </p>
+        if game.best_play is not none {
+          <button class="primary" on.click={game.replay_best()}>"Replay my best"</button>
+        }
+      </div>
     } else {
       <p class="hint">
         "Hold "<kbd>"Space"</kbd>" or the big button to squeeze. Let go before the "

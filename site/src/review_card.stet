@@ -21,6 +21,9 @@ pub view ReviewCard(sent: Delivery, review: Review) {
       if game.is_new_best { <span class="new-best">"New best"</span> }
       if game.is_practice { <span class="practice">"Practice"</span> }
       <StarRow count={review.stars}/>
+      if review.lost_to_box + review.lost_to_dents >= 5 {
+        <p class="least">"One star is the least."</p>
+      }
     </header>
     <q>{review.remark(@order.customer)}</q>
     <dl>
@@ -35,9 +38,6 @@ pub view ReviewCard(sent: Delivery, review: Review) {
         </small>
       </Finding>
     </dl>
-    if review.lost_to_box + review.lost_to_dents >= 5 {
-      <p class="least">"One star is the least that a review gives."</p>
-    }
   </section>
 }
 

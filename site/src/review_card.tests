@@ -131,5 +131,5 @@ test "a review that takes five stars says that one is the least" {
   expect text(tab, ".review b") == "78 cm drum case|77% sprang back"
   expect text(tab, ".review dd small") == "10 cm bigger than ordered|108 cm stayed dented"
   expect tab.name_of(css(".review .stars")) == "1 of 5 stars"
-  expect text(tab, ".least") == "One star is the least that a review gives."
+  expect text(tab, ".least") == "One star is the least."
 }

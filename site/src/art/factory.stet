@@ -32,6 +32,9 @@ fn Camera.text_size(self) -> F64 { (@scale * 20.0).clamp(12.0, 15.0) / @scale }
 // The overview ends a little above this, in pixels from the top of the screen.
 const under_overview = 62.0
 
+// Only a replay makes the picture lower than this, and its slider shows how far along it is.
+fn has_overview(screen: Point) -> Bool { screen.y >= 224.0 }
+
 // The camera backs away as the roll grows, to keep all of it in view, and the ring's bottom too.
 pub fn camera_for(scene: Scene, screen: Point) -> Camera {
   corner = xy(0.0, close_up_height(screen))
@@ -41,9 +44,15 @@ pub fn camera_for(scene: Scene, screen: Point) -> Camera {
   (left, right) = (if size.x < size.y * 1.3 { 340.0 } else { 720.0 }, spindle_x + radius + 30.0)
   below = max(pose.depth + radius + 40.0, 200.0 + radius * 0.7)
 
-  // On a low screen, the roll would reach up behind the overview.
-  rise = max(pose.reach - pose.depth, 0.0)
-  headroom = max(under_overview - corner.y, 0.0)
+  // On a low screen, the roll needs some pixels over it for the overview, or the roller for the
+  // tag.
+  roll_top = max(pose.reach - pose.depth, 0.0)
+  (rise, headroom) = if has_overview(screen) {
+    (roll_top, max(under_overview - corner.y, 0.0))
+  } else {
+    (max(roll_top, guides.roller_top), 24.0)
+  }
+
   tallest = min(size.y / (290.0 + below), max(size.y - headroom, 1.0) / (rise + below))
   scale = min(size.x / (left + right), tallest)
   above = max(290.0, rise + headroom / scale)
@@ -65,7 +74,9 @@ pub fn draw(pen: Pen, size: Point, scene: Scene) {
 
   width = if taken > 0.0 { size.x - 48.0 } else { min(size.x * 0.3, 400.0) }
   corner = xy(size.x - width - 36.0, 12.0)
-  guides.draw_overview(pen, scene.job, scene.order.lumps, scene.pose, corner, width)
+  if has_overview(size) {
+    guides.draw_overview(pen, scene.job, scene.order.lumps, scene.pose, corner, width)
+  }
 
   // On a small screen the overview can reach the tag and the pin, which matter more.
   draw_guides(pen, scene, camera)

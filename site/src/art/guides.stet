@@ -16,8 +16,12 @@ pub const warning = "#ff8787"
 const ground = 150.0
 const tallest_hill = 105.0
 
-// A lump's tag rides this far above the belt.
-const tag_height = 205.0
+// How high the roller reaches while it floats over plain foam.
+pub const roller_top = 170.0
+
+// A lump's tag rides this far above the belt, which is clear of that roller even in a small
+// picture.
+fn tag_height(text_size: F64) -> F64 { max(205.0, roller_top + text_size * 0.875) }
 
 // Under each section of the belt, this draws the side of the roll that the section will lie on.
 pub fn draw_footings(pen: Pen, footings: [Footing], pose: Pose, left: F64, text_size: F64) {
@@ -52,7 +56,7 @@ pub fn draw_tag(pen: Pen, landing: Landing, pose: Pose, left: F64, text_size: F6
   paint.tag(
     pen,
     text,
-    xy(max(x, left + text_size * 10.0), -tag_height),
+    xy(max(x, left + text_size * 10.0), -tag_height(text_size)),
     text_size,
     color_of(landing),
   )
@@ -61,7 +65,7 @@ pub fn draw_tag(pen: Pen, landing: Landing, pose: Pose, left: F64, text_size: F6
 // A word appears beside the roller while something is going wrong there. It stays below the lump's
 // tag, which takes more room as the picture shrinks.
 pub fn draw_alarm(pen: Pen, job: Job, pose: Pose, text_size: F64) {
-  height = min(pose.gap + roller_radius * 2.0, tag_height - text_size * 1.8)
+  height = min(pose.gap + roller_radius * 2.0, tag_height(text_size) - text_size * 1.8)
   place = xy(-roller_radius - text_size * 3.5, -height)
   if job.is_dented(job.position - 1) {
     paint.tag(pen, "denting!", place, text_size, warning)

@@ -90,3 +90,24 @@ test "at every size, the review leaves the mattress in view" with test_tabs {
   (tab, job) = open_review(order)
   expect player.window_sizes.filter(size => is_bed_covered(tab, order, job, size)) == []
 }
+
+test "at every size, a practice review that explains its one star leaves the mattress in view"
+    with test_tabs {
+  set_time_limit(240s)
+  order = orders.book[each(0, 5)]
+
+  // This loses five stars for Frank, and six for Princess Ember.
+  whole = plays.recorded(order, moment => moment < 150)
+  tab = player.open_game()
+  player.save_best(tab, order, whole)
+  tab.click("Replay my best")
+  tab.press("end")
+  tab.press("left")
+  tab.click("Take over")
+  tab.press("p")
+  wait(500ms)
+  tab.click("Skip")
+  wait(500ms)
+  expect tab.count(css(".review :is(.practice, .least)")) == 2
+  expect player.window_sizes.filter(size => is_bed_covered(tab, order, whole.job, size)) == []
+}
