@@ -35,6 +35,20 @@ pub view Help(on.close) {
     <p>
       "The spindle stands on a peg in the middle of a round box, so the roll's highest side sets the size. Five stars takes the box that was ordered, and no dents."
     </p>
+    <ul>
+      <li>
+        <b>"Replay"</b>
+        " a play from its review, or your best from the customer's ticket. Drag the slider, or use the arrow keys, Home and End. Its track marks where you pressed, dented and overheated. P runs it or stops it, and Back leaves it."
+      </li>
+      <li>
+        <b>"Findings"</b>
+        " are the first dent, the step that made the box too wide, and the lumps on the roll's highest side, which the last moment marks with a line. Choose one to go to 60 steps before it."
+      </li>
+      <li>
+        <b>"Take over"</b>
+        " to practice from that moment. Practice is scored, but never saved. R and Try again return to where you took over, and choosing a customer starts a real play."
+      </li>
+    </ul>
     <footer>
       <span class="muted">
         <kbd>"Space"</kbd>" squeeze  "<kbd>"P"</kbd>" pause  "<kbd>"R"</kbd>" start over"
