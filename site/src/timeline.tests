@@ -1,7 +1,8 @@
-import test_tabs { BrowserTab, css, wait }
+import test_tabs { BrowserTab, TestColor, css, wait }
 import ./job { Job }
 import ./orders
 import ./player { heat, moment, open_game, text }
+import ./plays
 
 with test_tabs
 
@@ -111,4 +112,51 @@ test "a replay runs at the belt's speed until it's stopped or ends, and can't be
 
   tab.press("r")
   expect tab.is_visible("Hold to start") and heat(tab) == 0
+}
+
+// The colors along a few lines across the picture, which cross the roller, the bars and the roll.
+fn picture(tab: BrowserTab) -> List<TestColor> {
+  wait(100ms)
+  canvas = tab.bounding_box(css("canvas"))
+  List.filled_by(600, i => {
+    (across, down) = (F64(i % 150) / 150.0, [0.22, 0.38, 0.5, 0.65][i / 150])
+    tab.color_at(css("canvas"), canvas.width * across, canvas.height * down)
+  })
+}
+
+test "a moment is drawn the same whether it was jumped to, stepped back to or run to" {
+  set_time_limit(240s)
+  order = orders.book[1]
+  beats = plays.five_star(:cat)
+  whole = plays.recorded(order, now => plays.is_held(beats, now))
+  tab = open_game()
+  player.save_best(tab, order, whole)
+  tab.click("Replay my best")
+  tab.type("Moment", "200")
+  tab.press("p")
+  wait(2.1s)
+  tab.press("p")
+  expect moment(tab) == player.expected_moment(order, whole.presses[..235])
+  run_to = picture(tab)
+
+  tab.press("right")
+  expect picture(tab) != run_to
+  tab.press("left")
+  expect picture(tab) == run_to
+  tab.press("end")
+  tab.type("Moment", "235")
+  expect picture(tab) == run_to
+
+  // This play's presses come and go, and the track has each of them.
+  pressed = marks(tab, "pressed")
+  expect List.filled_by(414, i => pressed.any(((first, last)) => first <= i + 1 <= last))
+    == whole.presses
+}
+
+test "pressing things at random in a replay never breaks the page" {
+  set_time_limit(240s)
+  tab = open_game()
+  player.save_best(tab, orders.book[0], plays.recorded(orders.book[0], _ => true))
+  tab.click("Replay my best")
+  tab.run_random_steps(40)
 }
