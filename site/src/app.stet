@@ -9,6 +9,10 @@ import ./review_card { ReviewCard }
 import ./sound
 import ./stage { Stage }
 
+// Nothing but a finished play's score, and Mute, is ever saved.
+claim never uses Storage.set except [game.save_score, sound.toggle_mute]
+claim never uses game.save_score except [game.finish]
+
 view Page() {
   <main class="game dark" on.keydown={key_down(event)} on.keyup={key_up(event)}>
     <header>

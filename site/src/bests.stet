@@ -10,6 +10,10 @@ pub Score is Json
 
 pub fn Score.new(order: Order, finished: Job) -> Score {
   require finished.is_finished()
+  claim result.box_width == boxes.smallest_for(finished.roll)
+  claim result.dent_count == finished.dent_count()
+  claim result.stars
+    == delivery.review(boxes.smallest_for(finished.roll), order.box_width, result.dent_count).stars
 
   sent = Delivery(finished)
   stars = delivery.review(sent.box_width, order.box_width, sent.dent_count).stars

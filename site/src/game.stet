@@ -253,6 +253,9 @@ fn tick() {
 }
 
 fn finish() {
+  // A replay that reaches its end isn't boxed or saved again.
+  proved require @phase is not (:replay_stopped | :replay_running)
+
   let_go()
   @last_pose = @next_pose
   @earlier_stars = stars_shown_for(@order)
@@ -262,6 +265,9 @@ fn finish() {
 
 // The score is saved at once, so that it isn't lost if the player leaves before the review.
 fn save_score() {
+  // Practice is never saved.
+  proved require @takeover is none
+
   (wanted, finished) = (@order, @current)
   (customer, score) = (wanted.customer.name, Score(wanted, finished.job))
   (earlier, has_beaten) = @saved_bests.change(it => {

@@ -44,6 +44,13 @@ fn played_to(best: Score, order: Order, text: Str) -> Play? {
 
 // The play that made this best, if it's known.
 pub fn Recordings.play_for(self, order: Order, best: Score) -> Play? {
+  // A replay that's offered is of this order, and ends in the best's box, dents and stars.
+  claim if result is some(found) {
+    found.job.sections == order.sections()
+      and found.job.is_finished()
+      and Score(order, found.job) == best
+  }
+
   played_to(best, order, try @presses.get(order.customer.name))
 }
 
@@ -51,6 +58,26 @@ pub fn Recordings.play_for(self, order: Order, best: Score) -> Play? {
 // customer's best from before this play.
 pub fn Recordings.record(edit self, order: Order, finished: Play, earlier: Score?) {
   require finished.job.is_finished()
+  spec made = Score(order, finished.job)
+  spec is_wanted = match earlier {
+    some(best) => made.beats(best) or (made == best and (old self).play_for(order, best) is none)
+    none => true
+  }
+
+  claim if is_wanted {
+    @presses.get(order.customer.name) == written(finished)
+  } else {
+    identical(self, old self)
+  }
+
+  // Playing never costs a replay: not another customer's, nor one that's as good as this play.
+  claim every name: Text {
+    name == order.customer.name or @presses.get(name) == (old @presses).get(name)
+  }
+
+  claim if earlier is some(best) and not made.beats(best) {
+    (old self).play_for(order, best) is none or identical(self, old self)
+  }
 
   score = Score(order, finished.job)
   is_kept = match earlier {

@@ -29,7 +29,23 @@ pub data Replay {
 
 pub fn Replay.new(order: Order, whole: Play) -> Replay {
   require whole.job.is_finished()
-  claim identical(result.whole, whole)
+  claim identical(result.whole, whole) and result.steps.size == whole.presses.size
+
+  // Each step is described as it was played, and the two findings are the first of their kind.
+  claim every i, step in result.steps {
+    step == Step(play.unbroken(whole.job.sections, whole.presses[..i + 1]))
+  }
+
+  claim every i, step in result.steps {
+    is_first = step.has_dented and every j in 0..i { not result.steps[j].has_dented }
+    is_first == (result.first_dent == i + 1)
+  }
+
+  claim every i, step in result.steps {
+    is_first = step.box_width > order.box_width
+      and every j in 0..i { result.steps[j].box_width <= order.box_width }
+    is_first == (result.first_too_wide == i + 1)
+  }
 
   var again = Play(whole.job.sections), steps = List<Step>()
   for is_held in whole.presses {
