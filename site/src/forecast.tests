@@ -40,7 +40,7 @@ test "how the foam is squeezed decides whether the second pillow will land on th
 }
 
 test "the next lump is always in the forecast" {
-  for order in orders.book {
+  for order in plays.either_way {
     var job = Job(order.sections())
     while not job.is_finished() {
       next = order.lumps.first_where(lump => lump.middle > job.position + 8)
@@ -91,8 +91,8 @@ fn expect_comes_true(now: Job, lumps: [Lump], next: Lump) {
 }
 
 test "in every order, each lump's forecast comes true from its first tick and from its last" {
-  order = orders.book[each(0..orders.book.size)]
-  play = each("", "#".repeat(200), plays.five_star(order.customer))
+  order = plays.either_way[each(0..plays.either_way.size)]
+  play = each("", "#".repeat(200), plays.five_star_for(order))
   var job = Job(order.sections())
   for lump in order.lumps {
     expect_comes_true(job, order.lumps, lump)

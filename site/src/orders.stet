@@ -10,13 +10,36 @@ pub data Order {
   request: Text,
   // The mattress's length, in sections.
   length: Size,
+  // These are in the order that they're wound, and measured from the end that leads.
   lumps: List<Lump>,
+  is_turned: Bool = false,
   // The widest box that the customer is happy with.
   box_width: Width,
   sections_per_second: Int,
 }
 
 pub fn Order.sections(self) -> List<Section> { mattress.make(@length, @lumps) }
+
+// The same order, with its mattress fed from the other end.
+pub fn Order.turned(self) -> Order {
+  claim result == Order { ..self, lumps: result.lumps, is_turned: not @is_turned }
+
+  // No lump is added, lost or changed, and each is as far from one end as it was from the other.
+  claim result.lumps.size == @lumps.size
+  claim every i, before in @lumps {
+    after = result.lumps[@lumps.size - 1 - i]
+    after.stuffing == before.stuffing and after.middle + before.middle == @length
+  }
+
+  lumps = @lumps.reversed().map(it => Lump { ..it, middle: @length - it.middle })
+  Order { ..self, lumps, is_turned: not @is_turned }
+}
+
+// Turning twice gives exactly the order that it began with, and so the same mattress.
+pub proof fn turns_back(order: Order) {
+  claim order.turned().turned() == order
+  claim order.turned().turned().sections() == order.sections()
+}
 
 fn lump(stuffing: mattress.Stuffing, middle: Int) -> Lump { Lump { stuffing, middle } }
 

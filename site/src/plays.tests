@@ -24,6 +24,30 @@ pub fn five_star(customer: Customer) -> Text {
   }
 }
 
+// These get five stars with the mattress turned around.
+fn five_star_turned(customer: Customer) -> Text {
+  match customer {
+    :dachshund => "#..#######....#..##.##########..##.#####...#.##########..#..#.#####.####.###.###"
+    :cat => "#.....#######.##...#..##.####.###.#.##....####.#########..####..##.###..#.######"
+      + "###.#..#####.##"
+    :python => "#.###..##.#.##.#..########..#..#.######...#.#####.######.##....#########..####.#"
+      + "...###.##.####.#.#####.##"
+    :giraffe => "##.###.##...###..##..#.#....#......#####...#.#.#.##..#.##..##.#..###########.##."
+      + "..#####...#.#....#....###########.####.#"
+    :crocodile => "#..####...###....####....#.#####.#.#.#####...###.#...#####.##.##..#########.####"
+      + ".###.#..#.#####.###.###.#.##..#...##.##.#.#########.####.###"
+    :dragon => "##.#####.###..#.#...#..#.####..#.########...#....#....####.#..###########.#..#.#"
+      + "#.#.#..#####.#.####.####.########.##.########......#.......#..##.#####.#####..#."
+  }
+}
+
+pub fn five_star_for(order: Order) -> Text {
+  if order.is_turned { five_star_turned(order.customer) } else { five_star(order.customer) }
+}
+
+// The six orders, and then the same six turned around.
+pub const either_way: List<Order> = orders.book + orders.book.map(order => order.turned())
+
 pub fn is_held(play: Str, position: Int) -> Bool {
   play.bytes.get(position / sections_per_beat) == '#'
 }

@@ -25,8 +25,8 @@ test "Gloria's order, pressed for its first step alone, has no dent" {
 }
 
 test "a five-star play has no dent and is never too wide, even in a box that's just as ordered" {
-  order = orders.book[each(0..orders.book.size)]
-  beats = plays.five_star(order.customer)
+  order = plays.either_way[each(0..plays.either_way.size)]
+  beats = plays.five_star_for(order)
   found = Replay(order, plays.recorded(order, moment => plays.is_held(beats, moment)))
   expect (found.first_dent, found.first_too_wide) == (none, none)
 }
@@ -35,7 +35,7 @@ test "the findings agree with the figures at each moment, and with a walk out to
   number: u8,
   beats: List<Bool>,
 ) {
-  order = orders.book[number % 6]
+  order = plays.either_way[number % 12]
   whole = plays.recorded(order, moment => beats.get(moment / 16) else (moment % 50 < 30))
   var job = Job(order.sections()), dent: Int? = none, too_wide: Int? = none
   for is_held in whole.presses {

@@ -148,8 +148,8 @@ const picture_sizes: List<Point> = [
 ]
 
 test "all through every order, the roll is below the overview and the ring's bottom is in view" {
-  order = orders.book[each(0..orders.book.size)]
-  beats = each("", "#".repeat(200), plays.five_star(order.customer))
+  order = plays.either_way[each(0..plays.either_way.size)]
+  beats = each("", "#".repeat(200), plays.five_star_for(order))
   var job = Job(order.sections())
   forecast = Forecast(job, order.lumps)
   while not job.is_finished() {
