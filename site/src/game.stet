@@ -9,7 +9,7 @@ import ./delivery { Delivery }
 import ./forecast { Forecast }
 import ./orders { Order }
 import ./play { Play }
-import ./recordings { Recordings }
+import ./recordings { Recorded, Recordings }
 import ./replay { Replay }
 import ./sound
 import ./soundtrack
@@ -28,7 +28,9 @@ pub type Phase =
 pub type Holder = key(name: Text) | pointer(id: Int)
 
 pub var order_number = 0
-pub live order = orders.book[@order_number]
+
+// The order that's on show. A best's replay, and practice from it, lie the way that it was played.
+pub var order = orders.book[0]
 
 pub var phase = Phase.ready
 
@@ -49,7 +51,7 @@ pub var is_new_best = false
 
 pub fn best_for(wanted: Order) -> Score? { @saved_bests.value.scores.get(wanted.customer.name) }
 
-pub live best_play: Play? = match best_for(@order) {
+pub live best_play: Recorded? = match best_for(@order) {
   some(best) => @saved_recordings.value.play_for(@order, best)
   none => none
 }
@@ -94,6 +96,7 @@ fn settle() {
 
 pub fn start_order(number: Int) {
   @order_number = number
+  @order = orders.book[number]
   @takeover = none
   show(Play(@order.sections()), :ready)
 }
@@ -163,7 +166,9 @@ fn open_replay(whole: Play) {
 pub fn replay_reviewed() { open_replay(@current) }
 
 pub fn replay_best() {
-  if @best_play is some(best) { open_replay(best) }
+  best = @best_play else return
+  @order = best.order
+  open_replay(best.whole)
 }
 
 pub fn go_to(moment: Int) {

@@ -2,6 +2,7 @@ import json
 import test_tabs { BrowserTab, css, wait }
 import ./orders
 import ./player { heat, open_game, text }
+import ./plays
 
 with test_tabs
 
@@ -188,4 +189,19 @@ test "a score whose presses are wrong or damaged has no replay, and Frank keeps 
 
   tab.store(:local, "recordings", "not even JSON")
   expect row_stars(tab) == [1, 3, 0, 0, 0, 0] and not tab.is_visible("Replay my best")
+}
+
+test "a best that was fed turned around is replayed that way" {
+  set_time_limit(120s)
+  tab = open_game()
+  turned = orders.book[1].turned()
+  player.save_best(tab, turned, plays.recorded(turned, _ => true))
+  ticket = tab.screen()
+  tab.click("Replay my best")
+  tab.press("end")
+  expect text(tab, "#step, #box, #dents") == "Step 414 of 414|74 cm|111 cm"
+  expect player.findings(tab)
+    == "First dent at step 20|Too wide at step 320|springs at 112 cm|springs at 292 cm"
+  tab.click("Back")
+  expect tab.screen() == ticket
 }

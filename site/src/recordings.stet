@@ -6,7 +6,9 @@ import ./job { roller_to_spindle }
 import ./orders { Order }
 import ./play { Play }
 
-// Each text has a character for each step: "#" if the button was down, and "." if it was up.
+// Each text has a character for each step: "#" if the button was down, and "." if it was up. A "T"
+// comes first if the mattress was turned around. An older page keeps such a text, and offers no
+// replay for it.
 pub data Recordings { presses: Map<Text, Text> = Map() }
 pub Recordings is Json
 
@@ -21,8 +23,9 @@ pub fn from_saved(text: Str) -> Recordings? {
   found
 }
 
-fn written(finished: Play) -> Text {
+fn written(order: Order, finished: Play) -> Text {
   var text = ""
+  if order.is_turned { text.push('T') }
   for is_held in finished.presses {
     text.push(if is_held { '#' } else { '.' })
   }
@@ -42,16 +45,24 @@ fn played_to(best: Score, order: Order, text: Str) -> Play? {
   if Score(order, again.job) == best { again } else { none }
 }
 
-// The play that made this best, if it's known.
-pub fn Recordings.play_for(self, order: Order, best: Score) -> Play? {
-  // A replay that's offered is of this order, and ends in the best's box, dents and stars.
+// A finished play, and its order with the mattress lying as it was fed.
+pub data Recorded { order: Order, whole: Play }
+
+// The play that made this best, if it's known, whichever way the order's mattress lies now.
+pub fn Recordings.play_for(self, order: Order, best: Score) -> Recorded? {
+  // A replay that's offered is of this order, one way or the other, and ends in the best's box,
+  // dents and stars.
   claim if result is some(found) {
-    found.job.sections == order.sections()
-      and found.job.is_finished()
-      and Score(order, found.job) == best
+    (found.order == order or found.order == order.turned())
+      and found.whole.job.sections == found.order.sections()
+      and found.whole.job.is_finished()
+      and Score(order, found.whole.job) == best
   }
 
-  played_to(best, order, try @presses.get(order.customer.name))
+  text = try @presses.get(order.customer.name)
+  was_turned = text.starts_with("T")
+  fed = if order.is_turned == was_turned { order } else { order.turned() }
+  Recorded { order: fed, whole: try played_to(best, fed, text.strip_prefix("T") else text) }
 }
 
 // Keeps a real play's presses if it's the best now, or ties a best that has none. `earlier` is the
@@ -65,7 +76,7 @@ pub fn Recordings.record(edit self, order: Order, finished: Play, earlier: Score
   }
 
   claim if is_wanted {
-    @presses.get(order.customer.name) == written(finished)
+    @presses.get(order.customer.name) == written(order, finished)
   } else {
     identical(self, old self)
   }
@@ -85,5 +96,5 @@ pub fn Recordings.record(edit self, order: Order, finished: Play, earlier: Score
     none => true
   }
 
-  if is_kept { @presses[order.customer.name] = written(finished) }
+  if is_kept { @presses[order.customer.name] = written(order, finished) }
 }

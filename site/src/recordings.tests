@@ -13,7 +13,8 @@ fn with_cat(presses: Str) -> Recordings {
 
 test "presses are only offered for the very score that they make" {
   saved = with_cat("#".repeat(414))
-  expect saved.play_for(marmalade, held_score) == held_until(414)
+  expect saved.play_for(marmalade, held_score)
+    == Recorded { order: marmalade, whole: held_until(414) }
   for other in [
     gentle_score,
     Score { ..held_score, stars: 2 },
@@ -34,14 +35,14 @@ test "damaged presses aren't offered, even where the damage couldn't change the 
 test "a first score and a better one keep their presses, and a tie only fills a gap" {
   (held, tie, gentle) = (held_until(414), held_until(400), held_until(19))
   (before, earlier, finished, kept): (Text, Score?, Play, Text) = each(
-    ("", none, held, written(held)),
-    (written(tie), none, held, written(held)),
-    (written(held), held_score, gentle, written(gentle)),
-    (written(gentle), gentle_score, held, written(gentle)),
+    ("", none, held, written(marmalade, held)),
+    (written(marmalade, tie), none, held, written(marmalade, held)),
+    (written(marmalade, held), held_score, gentle, written(marmalade, gentle)),
+    (written(marmalade, gentle), gentle_score, held, written(marmalade, gentle)),
     ("", gentle_score, held, ""),
-    (written(held), held_score, tie, written(held)),
-    ("", held_score, tie, written(tie)),
-    (written(gentle), held_score, tie, written(tie)),
+    (written(marmalade, held), held_score, tie, written(marmalade, held)),
+    ("", held_score, tie, written(marmalade, tie)),
+    (written(marmalade, gentle), held_score, tie, written(marmalade, tie)),
   )
 
   var saved = with_cat(before)
@@ -49,13 +50,43 @@ test "a first score and a better one keep their presses, and a tie only fills a 
   expect saved == with_cat(kept)
 }
 
-test "any play reads back from what's saved, press for press" (number: u8, presses: List<Bool>) {
-  order = orders.book[number % 6]
+test "presses are only offered the way that they were fed" {
+  asked = each(marmalade, marmalade.turned())
+  (held, turned_score) = ("#".repeat(414), Score { stars: 1, box_width: 74, dent_count: 111 })
+  expect with_cat("T" + held).play_for(asked, turned_score)?.order == marmalade.turned()
+  expect with_cat(held).play_for(asked, held_score)?.order == marmalade
+  expect with_cat("T" + held).play_for(asked, held_score) is none
+  for damaged in [held, "T", "TT" + held, "T" + held[1..], held + "T"] {
+    expect with_cat(damaged).play_for(asked, turned_score) is none
+  }
+}
+
+// Left alone, Frank's order gets the same score either way.
+test "a tie that was fed the other way only fills a gap" {
+  first = each(orders.book[0], orders.book[0].turned())
+  second = first.turned()
+  (earlier, tie) = (plays.recorded(first, _ => false), plays.recorded(second, _ => false))
+  best = Score(first, earlier.job)
+  expect Score(second, tie.job) == best
+
+  var saved = Recordings {}
+  saved.record(first, earlier, best)
+  saved.record(second, tie, best)
+  expect saved.play_for(second, best) == Recorded { order: first, whole: earlier }
+}
+
+test "any play reads back from what's saved, press for press and lying as it was fed" (
+  number: u8,
+  presses: List<Bool>,
+) {
+  order = plays.either_way[number % 12]
   finished = plays.recorded(order, moment => presses.get(moment % 37) else (moment % 5 < 3))
   var saved = Recordings {}
   saved.record(order, finished, none)
   loaded = from_saved(json.encode(saved)) else panic("it can't be read")
-  expect loaded.play_for(order, Score(order, finished.job)) == finished
+  for asked in [order, order.turned()] {
+    expect loaded.play_for(asked, Score(order, finished.job)) == Recorded { order, whole: finished }
+  }
 }
 
 test "an entry that isn't text is left out, and the others are kept" {
