@@ -13,6 +13,7 @@
   --gold: #ffc94d;
   --good: #5fd3a0;
   --bad: #ff8787;
+  --sky: #a5d1f2;
 }
 
 body { margin: 0; background: var(--ink) }
@@ -84,10 +85,15 @@ h1 { margin: 0; font-size: 1.35rem; white-space: nowrap }
   pointer-events: none;
 }
 
-.ticket .task { font-weight: 700 }
+.ticket .task { font-weight: 700; line-height: 1.2 }
 .ticket .hint { padding-top: 0.5rem; border-top: 2px dashed #d9c9a3; font-size: 0.9rem }
-.ticket .hint:has(button) { display: flex; align-items: center; justify-content: space-between; gap: 0.4rem }
+.ticket .feed, .ticket .hint:has(button) { display: flex; align-items: center; justify-content: space-between; gap: 0.4rem }
 .ticket button { flex: 0 0 5rem; padding: 0.2rem; font-size: 0.8rem; line-height: 1.2; white-space: normal; pointer-events: auto }
+.ticket .feed button { color: var(--ink); background: #e6d8b8; border-color: #b9a87f }
+.ticket .feed [aria-pressed="true"] { background: var(--sky) }
+
+/* The mark hangs outside the ticket, so that the button doesn't move when it appears. */
+.ticket .turned { position: absolute; inset: auto auto calc(100% - 0.3rem) 0.75rem }
 .limit { color: #c92a2a }
 
 .review {
@@ -99,9 +105,10 @@ h1 { margin: 0; font-size: 1.35rem; white-space: nowrap }
 
 .review header { display: flex; flex-wrap: wrap; align-items: center; gap: 0.25rem 0.75rem }
 .review .stars { margin-inline-start: auto; font-size: 1.6rem }
-.new-best, .practice { padding: 0.1rem 0.6rem; border-radius: 1rem; font-size: 0.8rem; font-weight: 700; background: var(--gold) }
+.new-best, .practice, .turned { padding: 0.1rem 0.6rem; border-radius: 1rem; font-size: 0.8rem; font-weight: 700; background: var(--gold) }
 .practice { color: var(--ink); background: var(--good) }
-.stage > .practice { position: absolute; inset: auto auto 0.4rem 0.5rem; pointer-events: none }
+.turned { color: var(--ink); background: var(--sky) }
+.marks { position: absolute; inset: auto auto 0.4rem 0.5rem; display: grid; justify-items: start; gap: 0.2rem; pointer-events: none }
 .review .least { flex: 1 1 100%; text-align: end }
 .review q { font-size: 1.05rem }
 .review dl { display: grid; grid-template-columns: 1fr 1fr; gap: 0.6rem; margin: 0.4rem 0 0 }
@@ -292,6 +299,7 @@ h1 { margin: 0; font-size: 1.35rem; white-space: nowrap }
 @media (orientation: portrait) {
   .review dl { grid-template-columns: 1fr }
   .ticket { inset: 4.25rem auto auto 0.75rem; width: min(29rem, 100% - 1.5rem) }
+  .ticket .turned { inset: calc(100% - 0.3rem) 0.75rem auto auto }
 }
 
 /* A phone on its side has no height to spare. */
@@ -326,7 +334,9 @@ h1 { margin: 0; font-size: 1.35rem; white-space: nowrap }
   .paper { gap: 0.1rem; padding: 0.4rem 0.75rem }
   .paper :is(h2, q, p, b), .ticket .hint { font-size: 0.8rem }
   .ticket .hint { padding-top: 0.2rem }
-  .ticket:has(button) { top: auto; bottom: 0.4rem }
+  .ticket:has(.hint button) { top: auto; bottom: 0.4rem }
+  .ticket:has(.hint button) .turned { inset: auto auto calc(100% - 0.3rem) 0.75rem }
+  .ticket .feed button { min-height: 0; padding-block: 0; font-size: 0.75rem }
   .review { top: 0.4rem; width: min(44rem, 100% - 1.5rem) }
   .review header { gap: 0 0.4rem }
   .review .least { flex: 0 1 auto }
@@ -336,8 +346,8 @@ h1 { margin: 0; font-size: 1.35rem; white-space: nowrap }
   .review dd { display: flex; flex-wrap: wrap; gap: 0 0.5rem }
 }
 
-/* A ticket that has a button keeps clear of the roller and the spindle, even on the smallest phones. */
+/* A ticket that offers a replay keeps clear of the roller and the spindle, even on the smallest phones. */
 @media (width < 360px), (width < 760px) and (height < 600px) {
-  .ticket:has(button) q { display: none }
-  .ticket:has(button) p { font-size: 0.75rem; line-height: 1.3 }
+  .ticket:has(.hint button) q { display: none }
+  .ticket p { font-size: 0.75rem; line-height: 1.3 }
 }

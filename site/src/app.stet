@@ -5,7 +5,7 @@ import ./findings { Findings }
 import ./game
 import ./help { Help }
 import ./order_book { OrderBook, Ticket }
-import ./review_card { ReviewCard }
+import ./review_card { Marks, ReviewCard }
 import ./sound
 import ./stage { Stage }
 
@@ -30,7 +30,8 @@ view Page() {
         }
         else => {}
       }
-      if game.is_practice and game.phase != :reviewed { <span class="practice">"Practice"</span> }
+      // The ticket and the review carry their own marks.
+      if game.phase is not (:ready | :reviewed) { <div class="marks"><Marks/></div> }
     </div>
     if game.is_replaying and game.opened is some(replay) { <Findings replay={replay}/> }
     <Controls/>
@@ -59,6 +60,7 @@ fn key_down(event: KeyEvent) {
     }
     "p" | "P" => game.toggle_pause()
     "r" | "R" => game.restart()
+    "t" | "T" => game.turn_around()
     else => return
   }
 }

@@ -137,7 +137,7 @@ test "the help pauses the belt, and Space closes it without starting the belt ag
   hold_for(tab, 8)
   tab.click("How to play")
   expect tab.count(css(".help .swatch")) == 5
-  expect text(tab, ".help ul b:not(.swatch)") == "Replay|Findings|Take over"
+  expect text(tab, ".help ul b:not(.swatch)") == "Turn it around|Replay|Findings|Take over"
   tab.press_in("Got it", "space")
   expect tab.count(css(".help")) == 0 and tab.is_visible("Paused")
 }

@@ -29,7 +29,9 @@ pub type Holder = key(name: Text) | pointer(id: Int)
 
 pub var order_number = 0
 
-// The order that's on show. A best's replay, and practice from it, lie the way that it was played.
+// The order as the player left it on its ticket, and the order that's on show. They can differ,
+// since a best's replay, and practice from it, lie the way that it was played.
+var on_ticket = orders.book[0]
 pub var order = orders.book[0]
 
 pub var phase = Phase.ready
@@ -96,7 +98,16 @@ fn settle() {
 
 pub fn start_order(number: Int) {
   @order_number = number
-  @order = orders.book[number]
+  show_ticket(orders.book[number])
+}
+
+pub fn turn_around() {
+  if @phase == :ready { show_ticket(@on_ticket.turned()) }
+}
+
+fn show_ticket(wanted: Order) {
+  @on_ticket = wanted
+  @order = wanted
   @takeover = none
   show(Play(@order.sections()), :ready)
 }
@@ -106,7 +117,7 @@ var takeover: Play? = none
 pub live is_practice = @takeover is not none
 
 pub fn restart() {
-  if @takeover is some(from) { show(from, :paused) } else { start_order(@order_number) }
+  if @takeover is some(from) { show(from, :paused) } else { show_ticket(@on_ticket) }
 }
 
 pub live next_order = orders.book.get(@order_number + 1)

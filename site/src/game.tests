@@ -135,3 +135,16 @@ test "Princess Ember's order is the last, so even five stars only offers another
   tab.click("Try again")
   expect text(tab, ".best") == "Your best: 5 stars, for an 82 cm box with 0 cm dented."
 }
+
+test "turned around, Monty's belt, figures and forecast follow the rules to five stars" {
+  set_time_limit(240s)
+  tab = open_game()
+  turned = orders.book[2].turned()
+  player.wind_order(tab, turned, plays.five_star_for(turned), expected => {
+    expect_page_shows(tab, turned, expected)
+    expect text(tab, ".turned") == "Turned around"
+  })
+
+  tab.click("Skip")
+  expect tab.stored(:local, "bests") == as_saved([("python", 5, 52, 0)])
+}

@@ -37,6 +37,10 @@ pub view Help(on.close) {
     </p>
     <ul>
       <li>
+        <b>"Turn it around"</b>
+        " on the customer's ticket, or with T, to feed the mattress from its other end. Do it before the belt starts, and again to turn it back. It stays turned until you choose a customer, and counts toward the same best."
+      </li>
+      <li>
         <b>"Replay"</b>
         " a play from its review, or your best from the customer's ticket. Drag the slider, or use the arrow keys, Home and End. Its track marks where you pressed, dented and overheated. P runs it or stops it, and Back leaves it."
       </li>

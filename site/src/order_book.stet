@@ -2,7 +2,7 @@
 import ./boxes
 import ./game
 import ./orders { Customer }
-import ./review_card { StarRow }
+import ./review_card { Marks, StarRow }
 
 table portrait(customer: Customer) -> Str {
   :dachshund => "🐕"
@@ -37,9 +37,15 @@ pub view Ticket() {
   <section class="ticket paper" aria-label="The order">
     <h2>"{@order.name} the {@order.customer.name}"</h2>
     <q>{@order.request}</q>
-    <p class="task">
-      "Get {@meters} m of mattress into {boxes.with_article(@order.box_width)} box."
-    </p>
+    <div class="feed">
+      <p class="task">
+        "Get {@meters} m of mattress into {boxes.with_article(@order.box_width)} box."
+      </p>
+      <button aria-pressed={@order.is_turned} on.click={game.turn_around()}>
+        "Turn it around"
+      </button>
+    </div>
+    <Marks/>
     if game.best_for(@order) is some(best) {
       <div class="hint">
         <p class="best">

@@ -48,6 +48,12 @@ pub fn play(tab: BrowserTab, beats: Str) {
   if is_down { tab.key_up("space") }
 }
 
+// Opens an order's ticket, with the mattress lying as the order has it.
+pub fn choose(tab: BrowserTab, order: Order) {
+  tab.click(order.name)
+  if order.is_turned { tab.click("Turn it around") }
+}
+
 // No belt is as fast as this frame rate, so every tick has a frame to itself.
 const frames_per_second = 25
 
@@ -55,7 +61,7 @@ const frames_per_second = 25
 // to begin with a press, which starts the belt. The rules alone play it alongside, and `look` is
 // given their job after each beat.
 pub fn wind_order(tab: BrowserTab, order: Order, beats: Str, look: fn(Job)) {
-  tab.click(order.name)
+  choose(tab, order)
   tab.set_frame_rate(frames_per_second)
   wait(100ms)
 
@@ -79,7 +85,12 @@ pub fn wind_order(tab: BrowserTab, order: Order, beats: Str, look: fn(Job)) {
 
 // Chooses an order, and holds the button down until the roll is finished. That needs few frames.
 pub fn lean_through(tab: BrowserTab, order: Order) -> Job {
-  tab.click(order.name)
+  choose(tab, order)
+  lean_on(tab, order)
+}
+
+// The same, for an order whose ticket is already open.
+pub fn lean_on(tab: BrowserTab, order: Order) -> Job {
   tab.set_frame_rate(10)
   tab.key_down("space")
   wait(1s * order.length / order.sections_per_second)

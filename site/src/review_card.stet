@@ -12,6 +12,12 @@ pub view StarRow(count: Int) {
   </span>
 }
 
+// What kind of play is on show.
+pub view Marks() {
+  if game.is_practice { <span class="practice">"Practice"</span> }
+  if game.order.is_turned { <span class="turned">"Turned around"</span> }
+}
+
 pub view ReviewCard(sent: Delivery, review: Review) {
   live order = game.order
 
@@ -19,7 +25,7 @@ pub view ReviewCard(sent: Delivery, review: Review) {
     <header>
       <h2>"{@order.name} says"</h2>
       if game.is_new_best { <span class="new-best">"New best"</span> }
-      if game.is_practice { <span class="practice">"Practice"</span> }
+      <Marks/>
       <StarRow count={review.stars}/>
       if review.lost_to_box + review.lost_to_dents >= 5 {
         <p class="least">"One star is the least."</p>

@@ -209,3 +209,36 @@ test "a replay's last moment has a line to the highest point, however it's reach
   tab.press("p")
   expect is_line_drawn(tab, whole.job)
 }
+
+// Whether Monty's first padding is on the belt, and each lump in the overview, where the order has
+// it, and the pin is where that padding will land.
+fn lies_as(tab: BrowserTab, order: Order) -> List<Bool> {
+  wait(100ms)
+  job = Job(order.sections())
+  (pose, middle) = (Pose(job), order.lumps[0].middle)
+  camera = camera_of(tab, order, job, pose)
+  on_belt = color_at(tab, camera, xy(pose.x_of(middle), -125.0 * 0.92)) == ticking
+
+  // The overview's mattress runs from 872 to 1256 pixels, on a line 48 down. Its foam is 12 high.
+  in_overview = order.lumps.all(lump => {
+    x = 1256.0 - 384.0 * F64(lump.middle) / 420.0
+    tab.color_at(css("canvas"), x, 48.0 - 17.0).b > 150
+  })
+
+  landing = Forecast(job, order.lumps).landing else panic("no lump is coming")
+  pin = pose.spindle().around(55.0 + 44.0, pose.turned - F64(landing.strip))
+  [on_belt, in_overview, color_at(tab, camera, pin) == padding]
+}
+
+test "the belt, the overview and the pin follow a turn at once" with test_tabs {
+  set_time_limit(120s)
+  (usual, turned) = (orders.book[2], orders.book[2].turned())
+  tab = player.open_game()
+  tab.click("Monty")
+  tab.resize(1280, 560, pixel_ratio: 2.0)
+  for (shown, other) in [(turned, usual), (usual, turned)] {
+    tab.press("t")
+    expect lies_as(tab, shown) == [true, true, true]
+    expect lies_as(tab, other) == [false, false, false]
+  }
+}
