@@ -329,14 +329,19 @@ h1 { margin: 0; font-size: 1.35rem; white-space: nowrap }
   .figures { gap: 0.6rem }
 }
 
+/* Smaller marks stay off the roll, and fit in the review's heading. */
+@media (height < 540px), (width < 760px) {
+  .new-best, .practice, .turned { padding: 0 0.4rem; font-size: 0.7rem }
+}
+
 /* On a small screen the cards are compact, so that the review doesn't cover the bed. */
 @media (height < 540px), (width < 760px) and (height < 720px) {
   .paper { gap: 0.1rem; padding: 0.4rem 0.75rem }
   .paper :is(h2, q, p, b), .ticket .hint { font-size: 0.8rem }
   .ticket .hint { padding-top: 0.2rem }
-  .ticket:has(.hint button) { top: auto; bottom: 0.4rem }
+  .ticket:has(.hint button) { top: auto; bottom: 0.25rem; padding-block: 0.3rem }
   .ticket:has(.hint button) .turned { inset: auto auto calc(100% - 0.3rem) 0.75rem }
-  .ticket .feed button { min-height: 0; padding-block: 0; font-size: 0.75rem }
+  .ticket button { min-height: 0; padding-block: 0; font-size: 0.75rem }
   .review { top: 0.4rem; width: min(44rem, 100% - 1.5rem) }
   .review header { gap: 0 0.4rem }
   .review .least { flex: 0 1 auto }

@@ -99,18 +99,20 @@ fn distance(box: BoundingBox, point: Point) -> F64 {
   (point.x - nearest.x).hypot(point.y - nearest.y)
 }
 
+// The overview takes up to 30% of the width, or all of it in a tall picture.
+fn overview_in(canvas: BoundingBox) -> BoundingBox {
+  x = if canvas.height > canvas.width * 1.2 { 12.0 } else { canvas.width * 0.7 - 36.0 }
+  BoundingBox { x: canvas.x + x, y: canvas.y + 12.0, width: canvas.width, height: 46.0 }
+}
+
 // Whether the roller and all of the roll are in the picture, with nothing over them.
 fn is_machine_in_view(tab: BrowserTab, order: Order, job: Job) -> Bool {
   canvas = tab.bounding_box(css("canvas"))
   (pose, forecast) = (Pose(job), Forecast(job, order.lumps))
   scene = factory.Scene { order, job, forecast, pose, seconds: 0.0 }
   camera = factory.camera_for(scene, xy(canvas.width, canvas.height))
-  var covers = tab.bounding_boxes(css("button, .ticket, .practice, .findings, footer"))
-  if canvas.height >= 224.0 {
-    // This is the overview, which takes up to 30% of the width.
-    x = canvas.x + canvas.width * 0.7 - 36.0
-    covers.push(BoundingBox { x, y: canvas.y + 12.0, width: canvas.width, height: 46.0 })
-  }
+  var covers = tab.bounding_boxes(css("button, .ticket, .practice, .turned, .findings, footer"))
+  if canvas.height >= 224.0 { covers.push(overview_in(canvas)) }
 
   [(xy(0.0, -pose.gap - 42.0), 42.0), (pose.spindle(), pose.reach)].all(((middle, radius)) => {
     (center, reach) = (camera.origin + middle * camera.scale, radius * camera.scale)
@@ -131,7 +133,8 @@ fn spoiled_sizes(tab: BrowserTab, order: Order, job: Job) -> List<(Int, Int)> {
 
 test "at every size, the new ticket, a replay and practice fit, and leave the machine in view" {
   set_time_limit(400s)
-  (order, finding_count) = each((orders.book[2], 6), (orders.book[5], 4))
+  (order, finding_count) =
+    each((orders.book[2], 6), (orders.book[5], 4), (orders.book[5].turned(), 4))
   whole = awkward_play(order)
   tab = open_game()
   player.save_best(tab, order, whole)
@@ -143,4 +146,45 @@ test "at every size, the new ticket, a replay and practice fit, and leave the ma
   replay = spoiled_sizes(tab, order, late)
   tab.click("Take over")
   expect [ticket, replay, spoiled_sizes(tab, order, late)] == [[], [], []]
+}
+
+// Whether the ticket and its mark are wholly in the picture, and clear of the overview.
+fn does_ticket_fit(tab: BrowserTab) -> Bool {
+  canvas = tab.bounding_box(css("canvas"))
+  tab.bounding_boxes(css(".ticket, .turned")).all(part => {
+    part.x >= canvas.x
+      and part.y >= canvas.y
+      and part.x + part.width <= canvas.x + canvas.width
+      and part.y + part.height <= canvas.y + canvas.height
+      and not part.overlaps(overview_in(canvas))
+  })
+}
+
+test "at every size, every ticket fits when it's turned around, and leaves the overview in view" {
+  set_time_limit(400s)
+  has_replay = each(false, true)
+  tab = open_game()
+  var spoiled = List<(Text, Int, Int)>()
+  for usual in orders.book {
+    if has_replay {
+      player.save_best(tab, usual, plays.recorded(usual, _ => true))
+    }
+
+    tab.click(usual.name)
+
+    // The button stays where it is, so that a second tap turns the mattress back.
+    button = tab.bounding_box("Turn it around")
+    tab.click("Turn it around")
+    expect tab.bounding_box("Turn it around") == button and tab.is_visible("Turned around")
+    order = usual.turned()
+    for (width, height) in player.window_sizes {
+      tab.resize(width, height)
+      is_hidden = has_replay and not is_machine_in_view(tab, order, Job(order.sections()))
+      if is_hidden or is_crowded(tab, width, height) or not does_ticket_fit(tab) {
+        spoiled.push((order.name, width, height))
+      }
+    }
+  }
+
+  expect spoiled == []
 }

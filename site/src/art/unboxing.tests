@@ -86,7 +86,7 @@ test "on a small phone, the review leaves Frank's mattress in view" with test_ta
 // Frank's mattress is drawn the tallest, and Princess Ember's card has the longest heading.
 test "at every size, the review leaves the mattress in view" with test_tabs {
   set_time_limit(240s)
-  order = orders.book[each(0, 5)]
+  order = plays.either_way[each(0, 5, 6, 11)]
   (tab, job) = open_review(order)
   expect player.window_sizes.filter(size => is_bed_covered(tab, order, job, size)) == []
 }
@@ -94,9 +94,9 @@ test "at every size, the review leaves the mattress in view" with test_tabs {
 test "at every size, a practice review that explains its one star leaves the mattress in view"
     with test_tabs {
   set_time_limit(240s)
-  order = orders.book[each(0, 5)]
+  order = plays.either_way[each(0, 5, 6, 11)]
 
-  // This loses five stars for Frank, and six for Princess Ember.
+  // This loses five or six stars, either way.
   whole = plays.recorded(order, moment => moment < 150)
   tab = player.open_game()
   player.save_best(tab, order, whole)
