@@ -108,7 +108,10 @@ h1 { margin: 0; font-size: 1.35rem; white-space: nowrap }
 .new-best, .practice, .turned { padding: 0.1rem 0.6rem; border-radius: 1rem; font-size: 0.8rem; font-weight: 700; background: var(--gold) }
 .practice { color: var(--ink); background: var(--good) }
 .turned { color: var(--ink); background: var(--sky) }
+
+/* This corner is below the bars and beside the roll. */
 .marks { position: absolute; inset: auto auto 0.4rem 0.5rem; display: grid; justify-items: start; gap: 0.2rem; pointer-events: none }
+
 .review .least { flex: 1 1 100%; text-align: end }
 .review q { font-size: 1.05rem }
 .review dl { display: grid; grid-template-columns: 1fr 1fr; gap: 0.6rem; margin: 0.4rem 0 0 }
@@ -125,14 +128,12 @@ h1 { margin: 0; font-size: 1.35rem; white-space: nowrap }
 @keyframes drop-in { from { translate: 0 -2rem; opacity: 0 } }
 
 .notice {
-  position: absolute;
-  inset: 0;
-  display: grid;
-  place-content: center;
   margin: 0;
-  font: 700 2.5rem var(--font-heading);
-  background: rgb(20 38 46 / 0.45);
-  pointer-events: none;
+  padding: 0.2rem 0.9rem;
+  border-radius: var(--radius);
+  font: 700 1.75rem var(--font-heading);
+  color: var(--ink);
+  background: var(--cream);
 }
 
 .help { width: min(38rem, 100% - 1.5rem); max-width: none; padding-bottom: 0; color: var(--cream); background: var(--slate) }
@@ -319,6 +320,7 @@ h1 { margin: 0; font-size: 1.35rem; white-space: nowrap }
   .afterward { height: 3.4rem }
   .ticket { inset: auto auto 0.4rem 0.5rem; width: min(29rem, 55%) }
   .ticket q { display: none }
+  .marks { grid-auto-flow: column; align-items: end }
 }
 
 /* On a small one, the title gives its room to the buttons. Screen readers still have it. */
@@ -332,6 +334,8 @@ h1 { margin: 0; font-size: 1.35rem; white-space: nowrap }
 /* Smaller marks stay off the roll, and fit in the review's heading. */
 @media (height < 540px), (width < 760px) {
   .new-best, .practice, .turned { padding: 0 0.4rem; font-size: 0.7rem }
+  .notice { padding: 0 0.4rem; font-size: 0.9rem }
+  .marks { bottom: 0.25rem; left: 0.25rem; gap: 2px }
 }
 
 /* On a small screen the cards are compact, so that the review doesn't cover the bed. */

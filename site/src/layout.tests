@@ -111,7 +111,8 @@ fn is_machine_in_view(tab: BrowserTab, order: Order, job: Job) -> Bool {
   (pose, forecast) = (Pose(job), Forecast(job, order.lumps))
   scene = factory.Scene { order, job, forecast, pose, seconds: 0.0 }
   camera = factory.camera_for(scene, xy(canvas.width, canvas.height))
-  var covers = tab.bounding_boxes(css("button, .ticket, .practice, .turned, .findings, footer"))
+  var covers =
+    tab.bounding_boxes(css("button, .ticket, .notice, .practice, .turned, .findings, footer"))
   if canvas.height >= 224.0 { covers.push(overview_in(canvas)) }
 
   [(xy(0.0, -pose.gap - 42.0), 42.0), (pose.spindle(), pose.reach)].all(((middle, radius)) => {
@@ -187,4 +188,58 @@ test "at every size, every ticket fits when it's turned around, and leaves the o
   }
 
   expect spoiled == []
+}
+
+// Whether some marks, which are measured from the picture's corner, are below the bars and their
+// caption, and so the roller too, and clear of the roll.
+fn are_clear(marks: [BoundingBox], scene: factory.Scene, size: Point) -> Bool {
+  camera = factory.camera_for(scene, size)
+  center = camera.origin + scene.pose.spindle() * camera.scale
+  marks.all(mark => {
+    mark.y > camera.origin.y + 150.0 * camera.scale + 22.0
+      and distance(mark, center) > scene.pose.reach * camera.scale
+  })
+}
+
+test "at every size and all through every order, Paused is off the bars, the roller and the roll" {
+  set_time_limit(240s)
+  tab = open_game()
+
+  // The word stands on any other marks, so it's tried alone, and on one and both of them.
+  mark_count = each(1, 2, 3)
+  frank = if mark_count == 1 { orders.book[0] } else { orders.book[0].turned() }
+  player.save_best(tab, frank, plays.recorded(frank, _ => true))
+  player.choose(tab, frank)
+  if mark_count == 3 {
+    tab.click("Replay my best")
+    tab.click("Take over")
+  } else {
+    tab.press("space")
+    tab.press("p")
+  }
+
+  expect tab.is_visible("Paused") and tab.count(css(".marks > *")) == mark_count
+  layouts = player.window_sizes.map(((width, height)) => {
+    tab.resize(width, height)
+    canvas = tab.bounding_box(css("canvas"))
+    marks = tab.bounding_boxes(css(".marks > *"))
+    (xy(canvas.width, canvas.height), marks.map(it => BoundingBox { ..it, y: it.y - canvas.y }))
+  })
+
+  var covered = Set<(Int, Int)>()
+  for order in plays.either_way {
+    for beats in ["", "#".repeat(200), plays.five_star_for(order)] {
+      var job = Job(order.sections())
+      forecast = Forecast(job, order.lumps)
+      while not job.is_finished() {
+        for _ in 0..4 { job.tick(plays.is_held(beats, job.position)) }
+        scene = factory.Scene { order, job, forecast, pose: Pose(job), seconds: 0.0 }
+        for i, (size, marks) in layouts {
+          if not are_clear(marks, scene, size) { covered.add(player.window_sizes[i]) }
+        }
+      }
+    }
+  }
+
+  expect covered == Set<(Int, Int)>()
 }

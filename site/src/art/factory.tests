@@ -242,3 +242,34 @@ test "the belt, the overview and the pin follow a turn at once" with test_tabs {
     expect lies_as(tab, other) == [false, false, false]
   }
 }
+
+test "a pause leaves the picture at its full brightness, with nothing over the bars"
+    with test_tabs {
+  set_time_limit(240s)
+  order = orders.book[1]
+  tab = player.open_game()
+  tab.click(order.name)
+  tab.set_frame_rate(10)
+  wait(200ms)
+  tab.key_down("space")
+  wait(8.8s)
+  tab.resize(1280, 800)
+  tab.set_frame_rate(25)
+  wait(40ms)
+  var job = Job(order.sections())
+  for _ in 0..150 { job.tick(true) }
+  camera = camera_of(tab, order, job, Pose(job))
+
+  // This is inside the mattress, above the red line and ahead of the next springs.
+  foam = xy(-570.0, -45.0)
+  before = color_at(tab, camera, foam)
+  tab.press("p")
+  wait(100ms)
+  expect before == TestColor { r: 251, g: 243, b: 223, a: 255 }
+  expect tab.is_visible("Paused") and color_at(tab, camera, foam) == before
+  expect player.heat(tab) == job.roller.heat
+
+  // A color is read from the canvas alone, so nothing else may lie over the bars or above them.
+  bars_end = tab.bounding_box(css("canvas")).y + camera.origin.y + 150.0 * camera.scale
+  expect tab.bounding_boxes(css(".stage :not(.picture, canvas)")).all(part => part.y > bars_end)
+}
