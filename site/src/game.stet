@@ -102,6 +102,14 @@ pub fn start_order(number: Int) {
 }
 
 pub fn turn_around() {
+  // Turning never starts the belt, and leaves a play that has begun just as it was.
+  claim @phase == old @phase
+  claim if old @phase == :ready {
+    @order == (old @on_ticket).turned() and @current.job.sections == @order.sections()
+  } else {
+    @order == old @order and @on_ticket == old @on_ticket and identical(@current, old @current)
+  }
+
   if @phase == :ready { show_ticket(@on_ticket.turned()) }
 }
 

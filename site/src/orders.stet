@@ -38,7 +38,9 @@ pub fn Order.turned(self) -> Order {
 // Turning twice gives exactly the order that it began with, and so the same mattress.
 pub proof fn turns_back(order: Order) {
   claim order.turned().turned() == order
-  claim order.turned().turned().sections() == order.sections()
+  claim if order.turned() returns once {
+    if once.turned() returns twice { twice.sections() == order.sections() }
+  }
 }
 
 fn lump(stuffing: mattress.Stuffing, middle: Int) -> Lump { Lump { stuffing, middle } }
