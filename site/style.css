@@ -108,10 +108,7 @@ h1 { margin: 0; font-size: 1.35rem; white-space: nowrap }
 .new-best, .practice, .turned { padding: 0.1rem 0.6rem; border-radius: 1rem; font-size: 0.8rem; font-weight: 700; background: var(--gold) }
 .practice { color: var(--ink); background: var(--good) }
 .turned { color: var(--ink); background: var(--sky) }
-
-/* This corner is below the bars and beside the roll. */
 .marks { position: absolute; inset: auto auto 0.4rem 0.5rem; display: grid; justify-items: start; gap: 0.2rem; pointer-events: none }
-
 .review .least { flex: 1 1 100%; text-align: end }
 .review q { font-size: 1.05rem }
 .review dl { display: grid; grid-template-columns: 1fr 1fr; gap: 0.6rem; margin: 0.4rem 0 0 }
@@ -127,13 +124,17 @@ h1 { margin: 0; font-size: 1.35rem; white-space: nowrap }
 
 @keyframes drop-in { from { translate: 0 -2rem; opacity: 0 } }
 
+/* This corner is far from the bars and the roller, and the word is small enough to miss the roll. */
 .notice {
+  position: absolute;
+  inset: auto 0 0 auto;
   margin: 0;
-  padding: 0.2rem 0.9rem;
-  border-radius: var(--radius);
-  font: 700 1.75rem var(--font-heading);
+  padding: 0.05em 0.35em;
+  border-top-left-radius: 0.5em;
+  font: 700 clamp(0.8rem, 2.1vw, 1.75rem) / 1.15 var(--font-heading);
   color: var(--ink);
   background: var(--cream);
+  pointer-events: none;
 }
 
 .help { width: min(38rem, 100% - 1.5rem); max-width: none; padding-bottom: 0; color: var(--cream); background: var(--slate) }
@@ -320,7 +321,6 @@ h1 { margin: 0; font-size: 1.35rem; white-space: nowrap }
   .afterward { height: 3.4rem }
   .ticket { inset: auto auto 0.4rem 0.5rem; width: min(29rem, 55%) }
   .ticket q { display: none }
-  .marks { grid-auto-flow: column; align-items: end }
 }
 
 /* On a small one, the title gives its room to the buttons. Screen readers still have it. */
@@ -333,8 +333,7 @@ h1 { margin: 0; font-size: 1.35rem; white-space: nowrap }
 
 /* Smaller marks stay off the roll, and fit in the review's heading. */
 @media (height < 540px), (width < 760px) {
-  .new-best, .practice, .turned { padding: 0 0.4rem; font-size: 0.7rem }
-  .notice { padding: 0 0.4rem; font-size: 0.9rem }
+  .new-best, .practice, .turned { padding: 0 0.4rem; font-size: 0.7rem; line-height: 1.3 }
   .marks { bottom: 0.25rem; left: 0.25rem; gap: 2px }
 }
 

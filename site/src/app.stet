@@ -24,14 +24,14 @@ view Page() {
       <Pressable class="picture"><Stage/></Pressable>
       match game.phase {
         :ready => <Ticket/>
+        :paused => <p class="notice" role="status">"Paused"</p>
         :reviewed => if (game.sent, game.review) is (some(sent), some(review)) {
           <ReviewCard sent={sent} review={review}/>
         }
-        else => <div class="marks">
-          if game.phase == :paused { <p class="notice" role="status">"Paused"</p> }
-          <Marks/>
-        </div>
+        else => {}
       }
+      // The ticket and the review carry their own marks.
+      if game.phase is not (:ready | :reviewed) { <div class="marks"><Marks/></div> }
     </div>
     if game.is_replaying and game.opened is some(replay) { <Findings replay={replay}/> }
     <Controls/>

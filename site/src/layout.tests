@@ -201,34 +201,31 @@ fn are_clear(marks: [BoundingBox], scene: factory.Scene, size: Point) -> Bool {
   })
 }
 
+// This gives Princess Ember a 126 cm box, which is the widest that a search found.
+const worst_pile: Text =
+  "....#######.....#####....................##......##............................."
+    + "...........................................................######...........#..#"
+
 test "at every size and all through every order, Paused is off the bars, the roller and the roll" {
   set_time_limit(240s)
   tab = open_game()
 
-  // The word stands on any other marks, so it's tried alone, and on one and both of them.
-  mark_count = each(1, 2, 3)
-  frank = if mark_count == 1 { orders.book[0] } else { orders.book[0].turned() }
+  // A turned practice has both of the other marks, which have to keep clear too.
+  frank = orders.book[0].turned()
   player.save_best(tab, frank, plays.recorded(frank, _ => true))
-  player.choose(tab, frank)
-  if mark_count == 3 {
-    tab.click("Replay my best")
-    tab.click("Take over")
-  } else {
-    tab.press("space")
-    tab.press("p")
-  }
-
-  expect tab.is_visible("Paused") and tab.count(css(".marks > *")) == mark_count
+  tab.click("Replay my best")
+  tab.click("Take over")
+  expect text(tab, ".notice, .marks > *") == "Paused|Practice|Turned around"
   layouts = player.window_sizes.map(((width, height)) => {
     tab.resize(width, height)
     canvas = tab.bounding_box(css("canvas"))
-    marks = tab.bounding_boxes(css(".marks > *"))
+    marks = tab.bounding_boxes(css(".notice, .marks > *"))
     (xy(canvas.width, canvas.height), marks.map(it => BoundingBox { ..it, y: it.y - canvas.y }))
   })
 
   var covered = Set<(Int, Int)>()
   for order in plays.either_way {
-    for beats in ["", "#".repeat(200), plays.five_star_for(order)] {
+    for beats in ["", "#".repeat(200), plays.five_star_for(order), worst_pile] {
       var job = Job(order.sections())
       forecast = Forecast(job, order.lumps)
       while not job.is_finished() {
