@@ -103,3 +103,21 @@ test "in every order, each lump's forecast comes true from its first tick and fr
 
   expect Forecast(job, order.lumps).landing is none
 }
+
+test "Frank's second pillow is over his first, from letting go at 170 until it can't be steered" {
+  for moment in 170..=227 {
+    expect forecast_after(moment, i => i < 170).landing?.verdict() == "pillow will land over pillow"
+  }
+
+  expect forecast_after(228, i => i < 170).landing is none
+}
+
+fn verdict_at(order: orders.Order, moment: Int, held: Int) -> Text? {
+  Forecast(plays.recorded(order, i => i < held).at(moment).job, order.lumps).landing?.verdict()
+}
+
+test "a lump lands clear, on another, or over one that may be two turns down" {
+  expect verdict_at(orders.book[0], 200, 1) == "pillow will land clear"
+  expect verdict_at(orders.book[1], 244, 999) == "springs will land on springs!"
+  expect verdict_at(orders.book[3], 189, 999) == "springs will land over pillow"
+}
