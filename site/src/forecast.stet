@@ -1,6 +1,7 @@
 // Where the rest of the mattress will land if the player lets go now.
 import ./job { Job }
 import ./mattress { Lump, Stuffing }
+import ./play
 import ./roll { Strip, strips_per_turn }
 
 // How many ticks ahead the forecast looks. The next lump is always closer than this.
@@ -29,9 +30,45 @@ pub data Forecast {
   landing: Landing?,
 }
 
+// A job after the button has been up for some more ticks.
+spec fn let_go(job: Job, ticks: Int) -> Job {
+  if ticks <= 0 { job } else { play.ticked(let_go(job, ticks - 1), false) }
+}
+
+// Whether no lump's middle two thirds lie beneath a strip, however many turns down.
+spec fn is_clear_under(strips: [Strip], index: Int, lumps: [Lump]) -> Bool {
+  every turns in 1..=index / strips_per_turn {
+    every lump in lumps {
+      not lump.bulges_at(strips[index - turns * strips_per_turn].section)
+    }
+  }
+}
+
+// Whether a landing is where a roll has that lump's middle, and says "clear" just if it is.
+spec fn is_true_of(strips: [Strip], landing: Landing, lumps: [Lump]) -> Bool {
+  0 <= landing.strip < strips.size
+    and strips[landing.strip].section == landing.lump.middle
+    and (landing.onto is none) == is_clear_under(strips, landing.strip, lumps)
+}
+
+// Once a lump has landed, nothing that's wound after it changes what was said.
+pub proof fn stays_true(job: Job, landing: Landing, lumps: [Lump], is_held: Bool) {
+  require is_true_of(job.roll.strips, landing, lumps)
+  claim if play.ticked(job, is_held) returns later { is_true_of(later.roll.strips, landing, lumps) }
+}
+
 pub fn Forecast.new(job: Job, lumps: [Lump]) -> Forecast {
+  claim if result.landing is some(landing) {
+    is_true_of(let_go(job, horizon).roll.strips, landing, lumps)
+  }
+
   var future = copy job
-  for _ in 0..horizon { future.tick(false) }
+  for ticks in 0..horizon {
+    invariant identical(future, let_go(job, ticks))
+
+    future.tick(false)
+  }
+
   Forecast { footings: footings(job, future), landing: next_landing(job, future, lumps) }
 }
 
@@ -52,6 +89,8 @@ fn footings(now: Job, future: Job) -> List<Footing> {
 }
 
 fn next_landing(now: Job, future: Job, lumps: [Lump]) -> Landing? {
+  claim if result is some(landing) { is_true_of(future.roll.strips, landing, lumps) }
+
   strips = future.roll.strips
   lump = try lumps.first_where(it => it.middle > now.position + too_late)
   strip = try strips.find_where(it => it.section == lump.middle)
@@ -70,6 +109,9 @@ fn is_high(strips: [Strip], index: Int) -> Bool {
 
 // The outermost lump whose middle two thirds lie somewhere beneath a strip.
 fn lump_beneath(strips: [Strip], index: Int, lumps: [Lump]) -> Stuffing? {
+  require 0 <= index < strips.size
+  claim (result is none) == is_clear_under(strips, index, lumps)
+
   for turns in 1..=index / strips_per_turn {
     section = strips[index - turns * strips_per_turn].section
     found = lumps.first_where(lump => lump.bulges_at(section))

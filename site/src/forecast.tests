@@ -121,3 +121,38 @@ test "a lump lands clear, on another, or over one that may be two turns down" {
   expect verdict_at(orders.book[1], 244, 999) == "springs will land on springs!"
   expect verdict_at(orders.book[3], 189, 999) == "springs will land over pillow"
 }
+
+// The lumps whose middle two thirds are under a lump's middle in a finished roll, outermost first.
+fn lumps_under(top: Lump, strips: [Strip], lumps: [Lump]) -> List<Lump> {
+  var at = strips.find_where(it => it.section == top.middle) else panic("it wasn't wound")
+  var found = List<Lump>()
+  while at >= 360 {
+    at -= 360
+    for lump in lumps {
+      if F64(strips[at].section - lump.middle).abs() <= F64(lump.stuffing.width) / 3.0 {
+        found.push(lump)
+      }
+    }
+  }
+
+  found
+}
+
+test "whenever a player lets go, the words say what really ends up under the next lump" (
+  number: u8,
+  beats: List<Bool>,
+  moment: u16,
+) {
+  order = plays.either_way[number % 12]
+  let_go_at = Int(moment) % order.length
+  whole =
+    plays.recorded(order, now => now < let_go_at and (beats.get(now / 16) else (now % 50 < 30)))
+  landing = Forecast(whole.at(let_go_at).job, order.lumps).landing else return
+  name = landing.lump.stuffing.name
+  expect match lumps_under(landing.lump, whole.job.roll.strips, order.lumps).first()?.stuffing {
+    some(under) => ["{name} will land on {under.name}!", "{name} will land over {under.name}"].has(
+      landing.verdict()
+    )
+    none => landing.verdict() == "{name} will land clear"
+  }
+}

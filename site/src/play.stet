@@ -14,7 +14,7 @@ pub spec fn unbroken(sections: [Section], presses: [Bool]) -> Job {
   ticked(unbroken(sections, presses[..presses.size - 1]), is_held)
 }
 
-fn ticked(take job: Job, is_held: Bool) -> Job {
+pub fn ticked(take job: Job, is_held: Bool) -> Job {
   job.tick(is_held)
   job
 }
