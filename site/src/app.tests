@@ -132,6 +132,14 @@ test "the picture warns of a lump that will land on another" {
   expect tab.name_of(css("canvas")) == "The factory. Next: pillow will land on pillow!"
 }
 
+test "the help explains the pin's three colors" {
+  tab = open_game()
+  tab.click("How to play")
+  for words in ["Green is clear", "Yellow is over a lump", "Red is on a lump"] {
+    expect tab.has_text(css(".help ol"), words)
+  }
+}
+
 test "the help pauses the belt, and Space closes it without starting the belt again" {
   tab = open_game()
   hold_for(tab, 8)

@@ -13,13 +13,18 @@ const too_late = 8
 // What a section will lie on. `height` is how far that stands above the roll's lowest side.
 pub data Footing { section: Int, height: Int }
 
-// `strip` is where the lump's middle will be, and `onto` is the lump that it will pile onto.
-pub data Landing { lump: Lump, strip: Int, onto: Stuffing? }
+// With another lump beneath it, a lump makes a pile if that side of the roll is high, and otherwise
+// just lies over it. Both name the outermost lump beneath.
+pub type Outlook = clear | over(Stuffing) | pile(Stuffing)
+
+// `strip` is where the lump's middle will be.
+pub data Landing { lump: Lump, strip: Int, outlook: Outlook }
 
 pub fn Landing.verdict(self) -> Text {
-  match @onto {
-    some(stuffing) => "{@lump.stuffing.name} will land on {stuffing.name}!"
-    none => "{@lump.stuffing.name} will land clear"
+  match @outlook {
+    :clear => "{@lump.stuffing.name} will land clear"
+    :over(stuffing) => "{@lump.stuffing.name} will land over {stuffing.name}"
+    :pile(stuffing) => "{@lump.stuffing.name} will land on {stuffing.name}!"
   }
 }
 
@@ -48,7 +53,7 @@ spec fn is_clear_under(strips: [Strip], index: Int, lumps: [Lump]) -> Bool {
 spec fn is_true_of(strips: [Strip], landing: Landing, lumps: [Lump]) -> Bool {
   0 <= landing.strip < strips.size
     and strips[landing.strip].section == landing.lump.middle
-    and (landing.onto is none) == is_clear_under(strips, landing.strip, lumps)
+    and (landing.outlook == :clear) == is_clear_under(strips, landing.strip, lumps)
 }
 
 // Once a lump has landed, nothing that's wound after it changes what was said.
@@ -94,12 +99,16 @@ fn next_landing(now: Job, future: Job, lumps: [Lump]) -> Landing? {
   strips = future.roll.strips
   lump = try lumps.first_where(it => it.middle > now.position + too_late)
   strip = try strips.find_where(it => it.section == lump.middle)
-  onto = if is_high(strips, strip) { lump_beneath(strips, strip, lumps) } else { none }
-  Landing { lump, strip, onto }
+  outlook: Outlook = match lump_beneath(strips, strip, lumps) {
+    some(stuffing) if is_high(strips, strip) => :pile(stuffing)
+    some(stuffing) => :over(stuffing)
+    none => :clear
+  }
+
+  Landing { lump, strip, outlook }
 }
 
-// Whether a strip lies higher than the half turn on each side of it does, on average. A buried lump
-// does no harm if the player has leveled the roll over it.
+// Whether a strip lies higher than the half turn on each side of it does, on average.
 fn is_high(strips: [Strip], index: Int) -> Bool {
   half_turn = strips_per_turn / 2
   var total = 0

@@ -63,16 +63,17 @@ fn expect_comes_true(now: Job, lumps: [Lump], next: Lump) {
 
   // A warning names something that really is beneath the lump.
   beneath = List.filled_by(landing.strip / 360, turn => strips[landing.strip - 360 * (turn + 1)])
-  if landing.onto is some(stuffing) {
+  if landing.outlook is :over(stuffing) | :pile(stuffing) {
     expect beneath.any(strip => job.sections[strip.section].stuffing == stuffing)
   }
 
-  // There's always one if it lands on the high side of the roll, right over another lump's middle.
+  // There's always a red one if it lands on the high side of the roll, right over another lump's
+  // middle.
   around = strips[max(landing.strip - 180, 0)..min(landing.strip + 180, strips.size)]
   is_high_side = around.count(strip => strip.inner < strips[landing.strip].inner) > 270
   if is_high_side
       and beneath.any(strip => lumps.any(lump => (strip.section - lump.middle).abs() <= 6)) {
-    expect landing.onto is not none
+    expect landing.outlook is :pile(_)
   }
 
   laid = now.roll.strips.size

@@ -25,6 +25,7 @@ pub view Help(on.close) {
       <li>
         <b>"Steer the lumps."</b>
         " Squeezing the foam ahead of a lump carries it farther round the roll. The pin shows where it will land if you let go now."
+        " Green is clear, with no lump beneath its middle. Yellow is over a lump, on a side that's no higher than average. Red is on a lump, on a high side. Yellow can make a pile too."
       </li>
     </ol>
     <ul>

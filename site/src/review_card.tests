@@ -133,3 +133,23 @@ test "a review that takes five stars says that one is the least" {
   expect tab.name_of(css(".review .stars")) == "1 of 5 stars"
   expect text(tab, ".least") == "One star is the least."
 }
+
+test "letting go of Frank's order at 170 warns of the pillow that then costs him his box" {
+  set_time_limit(240s)
+  tab = open_game()
+  player.start(tab)
+  wait_ticks(168)
+  wait(100ms)
+  tab.key_up("space")
+  expect tab.name_of(css("canvas")) == "The factory. Next: pillow will land over pillow"
+  wait_ticks(188)
+  tab.click("Skip")
+  expect tab.name_of(css(".review .stars")) == "1 of 5 stars"
+  expect text(tab, ".review dd small") == "6 cm bigger than ordered|74 cm stayed dented"
+
+  tab.click("Replay")
+  tab.type("Moment", "227")
+  expect tab.name_of(css("canvas")) == "The factory. Next: pillow will land over pillow"
+  tab.press("right")
+  expect tab.name_of(css("canvas")) == "The factory"
+}

@@ -1,5 +1,6 @@
 import test_tabs { BrowserTab, TestColor, css, wait }
 import ../orders
+import ../play { Play }
 import ../player
 import ../plays
 
@@ -7,6 +8,9 @@ const red = TestColor { r: 229, g: 56, b: 59, a: 255 }
 const gold = TestColor { r: 255, g: 201, b: 77, a: 255 }
 const ticking = TestColor { r: 127, g: 178, b: 217, a: 255 }
 const padding = TestColor { r: 185, g: 164, b: 240, a: 255 }
+const green = TestColor { r: 95, g: 211, b: 160, a: 255 }
+const yellow = TestColor { r: 255, g: 229, b: 92, a: 255 }
+const warning = TestColor { r: 255, g: 135, b: 135, a: 255 }
 const too_hot = TestColor { r: 255, g: 169, b: 77, a: 255 }
 
 fn camera_of(tab: BrowserTab, order: Order, job: Job, pose: Pose) -> Camera {
@@ -272,4 +276,45 @@ test "a pause leaves the picture at its full brightness, with nothing over the b
   // A color is read from the canvas alone, so nothing else may lie over the bars or above them.
   bars_end = tab.bounding_box(css("canvas")).y + camera.origin.y + 150.0 * camera.scale
   expect tab.bounding_boxes(css(".stage :not(.picture, canvas)")).all(part => part.y > bars_end)
+}
+
+// Goes to a moment of the replay, and returns the next lump's words, and its tag's and pin's
+// colors.
+fn guides_at(
+  tab: BrowserTab,
+  order: Order,
+  whole: Play,
+  moment: Int,
+) -> (Text, TestColor, TestColor) {
+  tab.type("Moment", "{moment}")
+  wait(100ms)
+  job = whole.at(moment).job
+  pose = Pose(job)
+  camera = camera_of(tab, order, job, pose)
+  landing = Forecast(job, order.lumps).landing else panic("no lump is coming")
+
+  // These are just above the tag's words, and on the pin's point.
+  size = camera.text_size()
+  tag = xy(max(pose.x_of(landing.lump.middle), camera.left() + size * 10.0), -205.0 - size * 0.7)
+  side = F64(job.roll.outline((landing.strip - job.roll.strips.size) % 360)) / 1000.0
+  pin = pose.spindle().around(side + 22.0, pose.turned - F64(landing.strip))
+  (tab.name_of(css("canvas")), color_at(tab, camera, tag), color_at(tab, camera, pin))
+}
+
+test "the tag and the pin are green, yellow or red, as their words say" with test_tabs {
+  set_time_limit(120s)
+  (number, held, moment, words, color) = each(
+    (0, 1, 200, "pillow will land clear", green),
+    (0, 170, 170, "pillow will land over pillow", yellow),
+    (0, 170, 227, "pillow will land over pillow", yellow),
+    (3, 999, 189, "springs will land over pillow", yellow),
+    (1, 999, 244, "springs will land on springs!", warning),
+  )
+  order = orders.book[number]
+  whole = plays.recorded(order, now => now < held)
+  tab = player.open_game()
+  player.save_best(tab, order, whole)
+  tab.click("Replay my best")
+  tab.resize(1280, 800)
+  expect guides_at(tab, order, whole, moment) == ("The factory. Next: {words}", color, color)
 }

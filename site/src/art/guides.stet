@@ -10,6 +10,7 @@ import ./point { Point, ease, millimeters, xy }
 import ./pose { Pose }
 import ./ribbon { Slice }
 
+const caution = "#ffe55c"
 pub const warning = "#ff8787"
 
 // The hills stand on a line this far below the belt.
@@ -46,7 +47,11 @@ pub fn draw_footings(pen: Pen, footings: [Footing], pose: Pose, left: F64, text_
 }
 
 fn color_of(landing: Landing) -> Str {
-  if landing.onto is none { paint.green } else { warning }
+  match landing.outlook {
+    :clear => paint.green
+    :over(_) => caution
+    :pile(_) => warning
+  }
 }
 
 // A lump's tag rides above it. Until the lump is in view, the tag waits at the picture's edge.
