@@ -19,6 +19,22 @@ test "the help's button is in view on a small phone that's on its side" {
   expect button.x + button.width <= 568.0
 }
 
+fn scrolls(tab: BrowserTab, height: Int) -> Bool {
+  tab.overflows_horizontally(css("html"))
+    or tab.bounding_boxes(css(".game > *")).any(part => part.y + part.height > F64(height) + 0.5)
+}
+
+test "on a touch screen, the help's button is in view and the page doesn't scroll" {
+  tab = open_game(has_touch: true)
+  spoiled = [(760, 540), (768, 1024), (568, 320)].filter(((width, height)) => {
+    tab.resize(width, height)
+    button = tab.bounding_box("How to play")
+    button.x + button.width > F64(width) or scrolls(tab, height)
+  })
+
+  expect spoiled == []
+}
+
 // Whether a button or a gauge is cut off, or lies on another.
 fn is_crowded(tab: BrowserTab, width: Int, height: Int) -> Bool {
   parts = tab.bounding_boxes(css("button, .heat > *, .figures > div, .timeline > *, .findings > *"))
@@ -147,6 +163,19 @@ test "at every size, the new ticket, a replay and practice fit, and leave the ma
   replay = spoiled_sizes(tab, order, late)
   tab.click("Take over")
   expect [ticket, replay, spoiled_sizes(tab, order, late)] == [[], [], []]
+}
+
+test "on a touch screen, Princess Ember's ticket that offers a replay leaves the roller in view" {
+  order = orders.book[5]
+  tab = open_game(has_touch: true)
+  player.save_best(tab, order.turned(), plays.recorded(order.turned(), _ => true))
+  expect tab.is_visible("Replay my best")
+  spoiled = [(390, 750), (360, 720)].filter(((width, height)) => {
+    tab.resize(width, height)
+    not is_machine_in_view(tab, order, Job(order.sections()))
+  })
+
+  expect spoiled == []
 }
 
 // Whether the ticket and its mark are wholly in the picture, and clear of the overview.

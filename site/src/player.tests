@@ -1,6 +1,6 @@
 // Steps that the page tests share.
 import json
-import test_tabs { BrowserTab, becomes_true, css, open_tab, wait }
+import test_tabs { BrowserTab, becomes_true, css, open_blank_tab, wait }
 import ./bests { Bests, Score }
 import ./boxes
 import ./job { Job }
@@ -10,8 +10,10 @@ import ./plays
 import ./recordings { Recordings }
 
 // The window is small, since painting takes most of a test's time.
-pub fn open_game() -> BrowserTab {
-  tab = open_tab("/")
+pub fn open_game(has_touch: Bool = false) -> BrowserTab {
+  tab = open_blank_tab()
+  if has_touch { tab.add_touch_screen() }
+  tab.visit("/")
   tab.resize(640, 480)
   tab.set_frame_rate(20)
   wait(130ms)

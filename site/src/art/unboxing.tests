@@ -83,6 +83,22 @@ test "on a small phone, the review leaves Frank's mattress in view" with test_ta
   expect not is_bed_covered(tab, orders.book[0], job, (375, 553))
 }
 
+test "on the smallest touch screen, the review of a turned practice leaves the mattress in view"
+    with test_tabs {
+  set_time_limit(240s)
+  order = orders.book[5].turned()
+  tab = player.open_game(has_touch: true)
+  tab.resize(320, 480)
+  player.save_best(tab, order, plays.recorded(order, _ => true))
+  tab.click("Replay my best")
+  tab.click("Take over")
+  job = player.lean_on(tab, order)
+  tab.click("Skip")
+  wait(500ms)
+  expect tab.has_text(css(".review b"), "96 cm") and tab.is_visible("132 cm stayed dented")
+  expect not is_bed_covered(tab, order, job, (320, 480))
+}
+
 // Frank's mattress is drawn the tallest, and Princess Ember's card has the longest heading.
 test "at every size, the review leaves the mattress in view" with test_tabs {
   set_time_limit(240s)
