@@ -1,4 +1,5 @@
-// How the page fits its window.
+// How the page fits its window. Buttons and text are larger on a touch screen, so a test of every
+// size runs both with one and with a mouse.
 import test_tabs { BoundingBox, BrowserTab, becomes_true, css, wait }
 import ./art/factory
 import ./art/point { Point, xy }
@@ -35,10 +36,10 @@ test "on a touch screen, the help's button is in view and the page doesn't scrol
   expect spoiled == []
 }
 
-// Whether a button or a gauge is cut off, or lies on another.
+// Whether the page scrolls, or a button or a gauge is cut off or lies on another.
 fn is_crowded(tab: BrowserTab, width: Int, height: Int) -> Bool {
   parts = tab.bounding_boxes(css("button, .heat > *, .figures > div, .timeline > *, .findings > *"))
-  parts.any(part => {
+  scrolls(tab, height) or parts.any(part => {
     part.x < 0.0
       or part.x + part.width > F64(width) + 0.5
       or part.y < 0.0
@@ -60,7 +61,7 @@ fn crowded_sizes(tab: BrowserTab) -> List<(Int, Int)> {
 
 test "on every screen and at every size, each button and gauge is in view and clear of the others" {
   set_time_limit(240s)
-  tab = open_game()
+  tab = open_game(has_touch: each(false, true))
 
   // Clive's review has the widest button, and the gauges are widest when both have bad news.
   tab.click("Clive")
@@ -86,7 +87,7 @@ test "the help opens at its beginning on a phone" {
 
 test "at every size, the help opens with its title and its button in view" {
   set_time_limit(120s)
-  tab = open_game()
+  tab = open_game(has_touch: each(false, true))
   cut_off = player.window_sizes.filter(((width, height)) => {
     tab.resize(width, height)
     tab.click("How to play")
@@ -153,7 +154,7 @@ test "at every size, the new ticket, a replay and practice fit, and leave the ma
   (order, finding_count) =
     each((orders.book[2], 6), (orders.book[5], 4), (orders.book[5].turned(), 4))
   whole = awkward_play(order)
-  tab = open_game()
+  tab = open_game(has_touch: each(false, true))
   player.save_best(tab, order, whole)
   ticket = spoiled_sizes(tab, order, whole.at(0).job)
   tab.click("Replay my best")
@@ -193,7 +194,7 @@ fn does_ticket_fit(tab: BrowserTab) -> Bool {
 test "at every size, every ticket fits when it's turned around, and leaves the overview in view" {
   set_time_limit(400s)
   has_replay = each(false, true)
-  tab = open_game()
+  tab = open_game(has_touch: each(false, true))
   var spoiled = List<(Text, Int, Int)>()
   for usual in orders.book {
     if has_replay {
@@ -237,7 +238,7 @@ const worst_pile: Text =
 
 test "at every size and all through every order, Paused is off the bars, the roller and the roll" {
   set_time_limit(240s)
-  tab = open_game()
+  tab = open_game(has_touch: each(false, true))
 
   // A turned practice has both of the other marks, which have to keep clear too.
   frank = orders.book[0].turned()

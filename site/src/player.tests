@@ -110,10 +110,10 @@ pub fn heat(tab: BrowserTab) -> Int {
 
 // Phones either way up, and larger windows on both sides of where the style sheet changes.
 pub const window_sizes: List<(Int, Int)> = [
-  (320, 480), (320, 568), (360, 640), (375, 539), (375, 553), (390, 660), (390, 750), (320, 720),
-  (400, 720), (759, 720), (500, 540), (539, 500), (540, 320), (568, 320), (640, 360), (679, 320),
-  (680, 320), (759, 540), (759, 660), (760, 539), (760, 540), (768, 1024), (844, 390), (1179, 540),
-  (1180, 540), (1280, 800),
+  (320, 480), (320, 568), (360, 640), (360, 720), (375, 539), (375, 553), (390, 660), (390, 750),
+  (320, 720), (400, 720), (759, 720), (500, 540), (539, 500), (540, 320), (568, 320), (640, 360),
+  (679, 320), (680, 320), (759, 540), (759, 660), (760, 539), (760, 540), (768, 1024), (844, 390),
+  (1179, 540), (1180, 540), (1280, 800),
 ]
 
 // The held play is Marmalade's order, with the button held from start to finish.

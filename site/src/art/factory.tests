@@ -73,8 +73,8 @@ test "late in Monty's order, the red line, the ordered box and the pin are in th
 }
 
 // Holds the button on Frank's order, and pauses after a number of ticks that divides by four.
-fn paused_after(ticks: Int) -> (BrowserTab, Job) {
-  tab = player.open_game()
+fn paused_after(ticks: Int, has_touch: Bool = false) -> (BrowserTab, Job) {
+  tab = player.open_game(has_touch: has_touch)
   player.start(tab)
   player.wait_ticks(ticks)
   tab.press("p")
@@ -107,7 +107,7 @@ test "on a small phone, the lump's tag doesn't hide that the roller is too hot" 
 
 test "at every size, the alarm can be read whether the roller is low or has lifted" with test_tabs {
   set_time_limit(240s)
-  (tab, job) = paused_after(each(104, 76))
+  (tab, job) = paused_after(each(104, 76), has_touch: each(false, true))
   expect player.window_sizes.filter(size => not is_alarm_whole(tab, job, size)) == []
 }
 
@@ -146,20 +146,30 @@ test "each bar is under its section, and shows the hill that the section lands o
   expect valleys > 0 and hills > 0
 }
 
-// The pictures of the window sizes 1280 by 800, 844 by 390, 540 by 320, 320 by 480 and 390 by 750.
-const picture_sizes: List<Point> = [
-  xy(1280.0, 660.0), xy(844.0, 290.0), xy(540.0, 224.0), xy(320.0, 268.0), xy(390.0, 538.0),
-]
+test "at every size and all through every order, the roll is below the overview and the ring's bottom is in view"
+    with test_tabs {
+  set_time_limit(240s)
+  tab = player.open_game(has_touch: each(false, true))
+  pictures = player.window_sizes.map(((width, height)) => {
+    tab.resize(width, height)
+    canvas = tab.bounding_box(css("canvas"))
+    xy(canvas.width, canvas.height)
+  })
 
-test "all through every order, the roll is below the overview and the ring's bottom is in view" {
-  order = plays.either_way[each(0..plays.either_way.size)]
-  beats = each("", "#".repeat(200), plays.five_star_for(order))
+  for order in plays.either_way {
+    for beats in ["", "#".repeat(200), plays.five_star_for(order)] {
+      expect_stays_in_view(order, beats, pictures)
+    }
+  }
+}
+
+fn expect_stays_in_view(order: Order, beats: Str, pictures: [Point]) {
   var job = Job(order.sections())
   forecast = Forecast(job, order.lumps)
   while not job.is_finished() {
     job.tick(plays.is_held(beats, job.position))
     pose = Pose(job)
-    for size in picture_sizes {
+    for size in pictures {
       camera = camera_for(Scene { order, job, forecast, pose, seconds: 0.0 }, size)
       middle = camera.origin.y + pose.depth * camera.scale
 

@@ -53,8 +53,8 @@ test "the bed shows all of Monty's mattress at the height that it kept, and mark
 }
 
 // Leans through an order to its review. That's a new best, which makes the card as tall as it gets.
-fn open_review(order: Order) -> (BrowserTab, Job) {
-  tab = player.open_game()
+fn open_review(order: Order, has_touch: Bool = false) -> (BrowserTab, Job) {
+  tab = player.open_game(has_touch: has_touch)
   worst = `{"stars":1,"box_width":200,"dent_count":300}`
   tab.store(:local, "bests", `{"scores":{"` + order.customer.name + `":` + worst + "}}")
   job = player.lean_through(tab, order)
@@ -103,7 +103,7 @@ test "on the smallest touch screen, the review of a turned practice leaves the m
 test "at every size, the review leaves the mattress in view" with test_tabs {
   set_time_limit(240s)
   order = plays.either_way[each(0, 5, 6, 11)]
-  (tab, job) = open_review(order)
+  (tab, job) = open_review(order, has_touch: each(false, true))
   expect player.window_sizes.filter(size => is_bed_covered(tab, order, job, size)) == []
 }
 
@@ -114,7 +114,7 @@ test "at every size, a practice review that explains its one star leaves the mat
 
   // This loses five or six stars, either way.
   whole = plays.recorded(order, moment => moment < 150)
-  tab = player.open_game()
+  tab = player.open_game(has_touch: each(false, true))
   player.save_best(tab, order, whole)
   tab.click("Replay my best")
   tab.press("end")
