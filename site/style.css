@@ -27,7 +27,9 @@ body { margin: 0; background: var(--ink) }
 }
 
 .game > header { display: flex; align-items: center; gap: 1rem; padding: 0.5rem 1rem }
-h1 { margin: 0; font-size: 1.35rem; white-space: nowrap }
+
+/* The title takes two lines where a touch screen's larger buttons need its room. */
+h1 { margin: 0; font-size: 1.35rem; line-height: 1 }
 
 .toolbar { display: flex }
 .order-book { display: flex; flex: 1; justify-content: center; gap: 0.25rem }
@@ -63,12 +65,14 @@ h1 { margin: 0; font-size: 1.35rem; white-space: nowrap }
   -webkit-tap-highlight-color: transparent;
 }
 
+/* The look's text is larger on a touch screen, where a card has even less room for it. */
 .paper {
   position: absolute;
   display: grid;
   gap: 0.4rem;
   padding: 1rem 1.25rem;
   border-radius: var(--radius);
+  font-size: 0.875rem;
   color: var(--ink);
   background: var(--cream);
   box-shadow: 0 8px 30px rgb(0 0 0 / 0.35);
@@ -273,7 +277,7 @@ h1 { margin: 0; font-size: 1.35rem; white-space: nowrap }
 
 @media (width < 760px) {
   .game > header { flex-wrap: wrap; justify-content: space-between; gap: 0; padding: 0.25rem 0.75rem }
-  h1 { font-size: 1.1rem }
+  h1 { flex: 1; font-size: 1.1rem }
   .order-book { order: 1; flex-basis: 100%; justify-content: space-between; gap: 0 }
   .order-book button { flex: 0 1 3.4rem; padding-inline: 0 }
   .controls { grid-template-columns: minmax(0, 1fr) auto; gap: 0.5rem 1rem }
@@ -306,9 +310,10 @@ h1 { margin: 0; font-size: 1.35rem; white-space: nowrap }
 
 /* A phone on its side has no height to spare. */
 @media (height < 540px) and (width >= 540px) {
-  .game > header { flex-wrap: nowrap; gap: 0.75rem; padding-block: 0.1rem }
+  .game > header { flex-wrap: nowrap; gap: 0.75rem; padding-block: 0 }
+  h1 { flex: initial }
   .order-book { order: 0; flex-basis: auto; justify-content: center }
-  .controls { grid-template-columns: 1fr minmax(11rem, 16rem) auto; gap: 1rem; padding-block: 0.3rem 0.5rem }
+  .controls { grid-template-columns: 1fr minmax(11rem, 16rem) auto; gap: 1rem; padding-block: 0.2rem 0.45rem }
   .big-button, .replay-buttons { grid-area: auto }
   .replay-bar { row-gap: 0; padding-block: 0.1rem 0.25rem }
   .replay-buttons button { height: 2.25rem }
@@ -318,7 +323,7 @@ h1 { margin: 0; font-size: 1.35rem; white-space: nowrap }
   .legend { display: grid; gap: 0; font-size: 0.65rem; line-height: 1 }
   .big-button button, .afterward button { height: 2.5rem; font-size: 1rem }
   .figures dd { font-size: 1rem }
-  .afterward { height: 3.4rem }
+  .afterward { height: 3.25rem }
   .ticket { inset: auto auto 0.4rem 0.5rem; width: min(29rem, 55%) }
   .ticket q { display: none }
 }
@@ -337,6 +342,13 @@ h1 { margin: 0; font-size: 1.35rem; white-space: nowrap }
   .marks { bottom: 0.25rem; left: 0.25rem; gap: 2px }
 }
 
+/* On a taller phone, a ticket that offers a replay stays at the top, and ends above the roller. */
+@media (width < 520px) and (720px <= height < 840px) {
+  .ticket:has(.hint button) { gap: 0.2rem; padding: 0.5rem 0.75rem }
+  .ticket:has(.hint button) h2 { font-size: 1.05rem }
+  .ticket .hint:has(button) { padding-top: 0.3rem; font-size: 0.8rem }
+}
+
 /* On a small screen the cards are compact, so that the review doesn't cover the bed. */
 @media (height < 540px), (width < 760px) and (height < 720px) {
   .paper { gap: 0.1rem; padding: 0.4rem 0.75rem }
@@ -345,7 +357,7 @@ h1 { margin: 0; font-size: 1.35rem; white-space: nowrap }
   .ticket:has(.hint button) { top: auto; bottom: 0.25rem; padding-block: 0.3rem }
   .ticket:has(.hint button) .turned { inset: auto auto calc(100% - 0.3rem) 0.75rem }
   .ticket button { min-height: 0; padding-block: 0; font-size: 0.75rem }
-  .review { top: 0.4rem; width: min(44rem, 100% - 1.5rem) }
+  .review { top: 0.4rem; width: min(44rem, 100% - 1.5rem); line-height: 1.25 }
   .review header { gap: 0 0.4rem }
   .review .least { flex: 0 1 auto }
   .review .stars { font-size: 1.1rem }
