@@ -1,5 +1,6 @@
 // The page: its layout and its keys.
 import icons { Icon }
+import ./clicks
 import ./controls { Controls, Pressable }
 import ./findings { Findings }
 import ./game
@@ -14,7 +15,12 @@ claim never uses Storage.set except [game.save_score, sound.toggle_mute]
 claim never uses game.save_score except [game.finish]
 
 view Page() {
-  <main class="game dark" on.keydown={key_down(event)} on.keyup={key_up(event)}>
+  <main
+    class="game dark"
+    on.mount={clicks.watch()}
+    on.keydown={key_down(event)}
+    on.keyup={key_up(event)}
+  >
     <header>
       <h1>"Mattress in a Box"</h1>
       <OrderBook/>
@@ -88,13 +94,18 @@ fn is_for_roller(event: KeyEvent) -> Bool {
   event.key == " " and game.phase != :reviewed and not game.shows_help
 }
 
+// A double click on Pause doesn't carry on again.
+fn click_pause(event: PointerEvent) {
+  if game.is_running or not clicks.is_second_click(event) { game.toggle_pause() }
+}
+
 view Toolbar() {
   <div class="toolbar">
     <button
       class="ghost icon"
       aria-label={if game.is_paused { "Carry on" } else { "Pause" }}
       disabled={not (game.is_running or game.can_carry_on)}
-      on.click={game.toggle_pause()}
+      on.click={click_pause(event)}
     >
       <Icon name={if game.is_paused { icons.play } else { icons.pause }}/>
     </button>

@@ -148,3 +148,60 @@ test "on every screen, a double click or tap on a button does just what a single
 
   expect differing == []
 }
+
+test "after a click on a button, Space and a later or farther press all start the belt" {
+  is_touch = each(false, true)
+  tab = open_game(has_touch: is_touch)
+  player.save_best(tab, orders.book[0], plays.recorded(orders.book[0], _ => true))
+  started = ["space", "later", "farther", "too soon"].map(kind => {
+    tab.click("Replay my best")
+    place = middle_of(tab, "Back")
+    press_at(tab, place, is_touch)
+    wait(if kind == "later" { 550ms } else { 50ms })
+    match kind {
+      "space" => tab.press("space")
+      "farther" => press_at(tab, place + xy(60.0, 0.0), is_touch)
+      else => press_at(tab, place, is_touch)
+    }
+
+    has_started = tab.is_visible("Hold to squeeze")
+    tab.press("r")
+    has_started
+  })
+
+  expect started == [true, true, true, false]
+}
+
+test "quick taps all count, from the one that starts the belt, and straight after starting over" {
+  is_touch = each(false, true)
+  tab = open_game(has_touch: is_touch)
+  place = middle_of(tab, css("#squeeze"))
+  for _ in 0..2 {
+    for _ in 0..4 {
+      press_at(tab, place, is_touch)
+      wait(100ms)
+      expect player.heat(tab) > 0
+      wait(150ms)
+      expect player.heat(tab) == 0
+    }
+
+    tab.press("r")
+  }
+}
+
+test "a double tap that opens a replay doesn't move its slider, and quick taps on that all do" {
+  tab = open_game(has_touch: true)
+  player.save_best(tab, orders.book[0], plays.recorded(orders.book[0], _ => true))
+  tab.resize(568, 320)
+  place = middle_of(tab, "Replay my best")
+  press_twice_at(tab, place, true)
+  expect text(tab, "#step") == "Step 0 of 354" and tab.value("Moment") == "0"
+
+  wait(1s)
+  steps = [0.0, 20.0, 40.0].map(offset => {
+    press_at(tab, place + xy(offset, 0.0), true)
+    tab.value("Moment").to_int() else panic("the slider has no value")
+  })
+
+  expect 0 < steps[0] < steps[1] < steps[2]
+}

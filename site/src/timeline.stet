@@ -1,10 +1,14 @@
 // A replay's slider, on a track that shows what happened at each step.
+import ./clicks
 import ./game
 import ./replay { Replay }
 
 pub view Timeline(replay: Replay) {
   live last = replay.steps.size
   live label = "Step {game.job.position} of {@last}"
+
+  // The slider moves as a finger comes down, and may appear under the second half of a double tap.
+  var is_second_press = false
 
   <div class="timeline">
     <b id="step">{@label}</b>
@@ -27,6 +31,9 @@ pub view Timeline(replay: Replay) {
         max={@last}
         value={game.job.position}
         autofocus
+        on.pointerdown={@is_second_press = clicks.is_second_press(event)}
+        on.touchstart={if @is_second_press { event.prevent_default() }}
+        on.click={clicks.forget()}
         on.input={game.go_to(value)}
       />
     </div>
