@@ -2,6 +2,7 @@
 // How the page looks with the browser's forced colors, judged by the pixels on the screen.
 import assert from "node:assert/strict"
 import { withPage } from "./helpers/browser.mjs"
+import { tour } from "./helpers/tour.mjs"
 
 // Takes a picture of the window, and gives the page some ways to read it.
 async function look(page) {
@@ -66,13 +67,21 @@ const legendMatches = () => boxesOf(".legend li").map(word =>
 
 const nameContrast = () => contrast(colorsIn(boxesOf("[aria-current=true] .name")[0]))
 
-async function tryTheme(page, theme) {
-  const features = [
-    { name: "forced-colors", value: "active" },
-    { name: "prefers-color-scheme", value: theme },
-  ]
-  await page.send("Emulation.setEmulatedMedia", { features })
+// The words on show that don't stand out from what's behind them.
+function faintWords() {
+  const front = document.querySelector("dialog") ?? document.querySelector("main")
+  const texts = document.createTreeWalker(front, NodeFilter.SHOW_TEXT), faint = []
+  while (texts.nextNode()) {
+    const text = texts.currentNode, range = new Range()
+    range.selectNode(text)
+    const [box] = range.getClientRects()
+    const isOnShow = box && box.bottom < front.getBoundingClientRect().bottom
+    if (isOnShow && /\w/.test(text.data) && contrast(colorsIn(box)) < 4.5) faint.push(text.data)
+  }
+  return faint
+}
 
+async function tryHeldPlay(page, theme) {
   await page.click("Marmalade")
   await page.holdUntil("Skip")
   await page.click("Skip")
@@ -94,4 +103,43 @@ async function tryTheme(page, theme) {
   })
 }
 
-for (const theme of ["dark", "light"]) await withPage([], page => tryTheme(page, theme))
+// On every screen, all words can be read, and stars and heat show what a screen reader is told.
+async function tryEveryScreen(page, theme) {
+  await page.run(() => {
+    const customers = ["python", "giraffe", "crocodile", "dragon"]
+    const scores = customers.map((name, i) => [name, { stars: i + 2, box_width: 90, dent_count: 0 }])
+    localStorage.clear()
+    localStorage.bests = JSON.stringify({ scores: Object.fromEntries(scores) })
+  })
+  await page.load()
+
+  const faults = []
+  await tour(page, "Frank", async screen => {
+    await look(page)
+    faults.push(...(await page.run(faintWords)).map(words => `${screen}: "${words}"`))
+    if (screen == "help") return
+
+    const labeled = await page.run(() =>
+      [...document.querySelectorAll(".stars")].map(row => parseInt(row.ariaLabel)))
+    if (`${await page.run(solidStars)}` != `${labeled}`) faults.push(`${screen}: stars`)
+    if (await page.run(() => boxesOf("[role=meter]").length > 0)) {
+      const [heat, trueHeat] = await page.run(heatLevels)
+      if (heat != trueHeat) faults.push(`${screen}: heat`)
+    }
+  })
+  assert.deepEqual({ theme, faults }, { theme, faults: [] })
+}
+
+for (const theme of ["dark", "light"]) {
+  await withPage([], async page => {
+    const features = [
+      { name: "forced-colors", value: "active" },
+      { name: "prefers-color-scheme", value: theme },
+    ]
+    await page.send("Emulation.setEmulatedMedia", { features })
+    await tryEveryScreen(page, theme)
+    await page.run(() => localStorage.clear())
+    await page.load()
+    await tryHeldPlay(page, theme)
+  })
+}

@@ -74,6 +74,13 @@ export async function withPage(flags, test) {
     send,
     run,
     draw,
+    async load() {
+      await send("Page.navigate", { url: `http://127.0.0.1:${server.address().port}/` })
+      await run(async () => {
+        while (!document.querySelector("canvas")) await new Promise(done => setTimeout(done, 20))
+      })
+      await draw()
+    },
     async resize(width, height) {
       await send("Emulation.setDeviceMetricsOverride", { width, height, deviceScaleFactor: 1, mobile: false })
     },
@@ -111,11 +118,7 @@ export async function withPage(flags, test) {
     await send("Page.enable")
     await send("Page.addScriptToEvaluateOnNewDocument", { source: `(${takeOverFrames})()` })
     await page.resize(1280, 800)
-    await send("Page.navigate", { url: `http://127.0.0.1:${server.address().port}/` })
-    await run(async () => {
-      while (!document.querySelector("canvas")) await new Promise(done => setTimeout(done, 20))
-    })
-    await draw()
+    await page.load()
     await test(page)
   } finally {
     sessionId = undefined
