@@ -371,3 +371,24 @@ h1 { margin: 0; font-size: 1.35rem; line-height: 1 }
   .ticket:has(.hint button) q { display: none }
   .ticket p { font-size: 0.75rem; line-height: 1.3 }
 }
+
+/* High contrast replaces every color and drops backgrounds, so shapes and its own colors stand in. */
+@media (forced-colors: active) {
+  .stars, .stars .earned { color: inherit }
+  .stars :not(.earned) svg { fill: none }
+
+  .order-book button[aria-current="true"], .ticket .feed [aria-pressed="true"] {
+    forced-color-adjust: none;
+    color: HighlightText;
+    background: Highlight;
+    outline-color: CanvasText;
+    box-shadow: none;
+  }
+
+  .heat [role="meter"] { outline: 1px solid CanvasText }
+  .heat [role="meter"] div { forced-color-adjust: none; background: CanvasText }
+
+  /* These are keys to colors that stay, on the track and in the picture. */
+  .legend, .swatch { forced-color-adjust: none }
+  .legend { background: var(--ink); box-shadow: 0 0 0 2px var(--ink) }
+}

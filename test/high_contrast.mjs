@@ -47,13 +47,13 @@ const solidStars = () => [...document.querySelectorAll(".stars")].map(row =>
   ).length
 )
 
-// How far the heat bar is filled, and how far it should be, in tenths.
+// How far the heat bar is filled, and how far it should be, in whole percent.
 function heatLevels() {
   const meter = document.querySelector("[role=meter]"), box = meter.getBoundingClientRect()
   const around = colorAt(box.x + box.width / 2, box.bottom + 4)
-  const filled = Array.from({ length: 10 }, (_, i) =>
-    contrast([colorAt(box.x + box.width * (i + 0.5) / 10, box.y + box.height / 2), around]) >= 3)
-  return [filled.filter(Boolean).length, Math.round(10 * meter.ariaValueNow / meter.ariaValueMax)]
+  const filled = Array.from({ length: 100 }, (_, i) =>
+    contrast([colorAt(box.x + box.width * (i + 0.5) / 100, box.y + box.height / 2), around]) >= 3)
+  return [filled.filter(Boolean).length, Math.floor(100 * meter.ariaValueNow / meter.ariaValueMax)]
 }
 
 // For each of the legend's words, the lanes of the track whose color it has.
@@ -93,7 +93,7 @@ async function tryHeldPlay(page, theme) {
   await page.goTo(244)
   await look(page)
   const [heat, trueHeat] = await page.run(heatLevels)
-  assert(0 < trueHeat && trueHeat < 10)
+  assert(0 < trueHeat && trueHeat < 100)
   assert.deepEqual({ theme, stars, isNameReadable, heat, legend: await page.run(legendMatches) }, {
     theme,
     stars: [0, 1, 0, 0, 0, 0, 1],

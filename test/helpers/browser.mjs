@@ -109,6 +109,7 @@ export async function withPage(flags, test) {
         }
       }, words)
       await space("keyUp")
+      await draw()
     },
   }
 
