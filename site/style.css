@@ -232,7 +232,7 @@ h1 { margin: 0; font-size: 1.35rem; line-height: 1 }
   .findings button { flex: none }
 }
 
-@media (width >= 760px) and (height >= 540px) {
+@media (width >= 760px) and (height >= 33.75em) {
   .findings { gap: 0.4rem; padding: 0.5rem 1rem 0; font-size: 0.9rem }
   .findings h2 { display: block; font: 700 1.1rem var(--font-heading); color: var(--cream) }
   .findings button { min-height: 2.25rem; padding-inline: 0.75rem }
@@ -268,7 +268,8 @@ h1 { margin: 0; font-size: 1.35rem; line-height: 1 }
 .track input::-webkit-slider-thumb { appearance: none; width: var(--thumb); height: 1.75rem; margin: 0; border: 2px solid var(--ink); border-radius: 6px; background: var(--cream) }
 .track input::-moz-range-thumb { box-sizing: border-box; width: var(--thumb); height: 1.75rem; border: 2px solid var(--ink); border-radius: 6px; background: var(--cream) }
 
-@media (width < 1180px) {
+/* A size in em grows with the browser's text, as what has to fit does. At 16px, 73.75em is 1180px. */
+@media (width < 73.75em) {
   .order-book button { grid-template-columns: auto; justify-items: center; padding: 0.1rem 0.3rem 0.35rem }
   .order-book .portrait { grid-row: auto; font-size: 1.15rem }
   .order-book .name { display: none }
@@ -337,7 +338,7 @@ h1 { margin: 0; font-size: 1.35rem; line-height: 1 }
 }
 
 /* Smaller marks stay off the roll, and fit in the review's heading. */
-@media (height < 540px), (width < 760px) {
+@media (height < 33.75em), (width < 760px) {
   .new-best, .practice, .turned { padding: 0 0.4rem; font-size: 0.7rem; line-height: 1.3 }
   .marks { bottom: 0.25rem; left: 0.25rem; gap: 2px }
 }
@@ -350,7 +351,7 @@ h1 { margin: 0; font-size: 1.35rem; line-height: 1 }
 }
 
 /* On a small screen the cards are compact, so that the review doesn't cover the bed. */
-@media (height < 540px), (width < 760px) and (height < 720px) {
+@media (height < 33.75em), (width < 760px) and (height < 720px) {
   .paper { gap: 0.1rem; padding: 0.4rem 0.75rem }
   .paper :is(h2, q, p, b), .ticket .hint { font-size: 0.8rem }
   .ticket .hint { padding-top: 0.2rem }
