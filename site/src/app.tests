@@ -1,5 +1,5 @@
 import test_tabs { css, wait }
-import ./orders
+import ./customers { frank }
 import ./player { heat, hold_for, open_game, start, text, wait_ticks }
 
 with test_tabs
@@ -153,7 +153,7 @@ test "the help pauses the belt, and Space closes it without starting the belt ag
 test "the help holds the boxing and the opening, which carry on from where they were" {
   set_time_limit(240s)
   tab = open_game()
-  _ = player.lean_through(tab, orders.book[0])
+  _ = player.lean_through(tab, frank)
 
   // Boxing takes 4.6 seconds, and opening takes 6.4.
   for (scene, rest) in [

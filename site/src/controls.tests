@@ -1,6 +1,6 @@
 // Taking over from a replay, and the practice that follows.
 import test_tabs { BrowserTab, becomes_true, css, wait }
-import ./orders
+import ./customers { frank, marmalade }
 import ./player { heat, open_game, text }
 
 with test_tabs
@@ -72,8 +72,7 @@ test "a better score in practice isn't saved, and starting over returns to the l
   // The practice's replay has the 19 presses that were kept, and none after them.
   tab.click("Replay")
   tab.type("Moment", "200")
-  expect player.moment(tab)
-    == player.expected_moment(orders.book[1], List.filled_by(200, i => i < 19))
+  expect player.moment(tab) == player.expected_moment(marmalade, List.filled_by(200, i => i < 19))
   tab.click("Take over")
   taken = paused_at(tab)
   expect taken != "12 cm|0 cm|0"
@@ -102,7 +101,7 @@ test "a better score in practice isn't saved, and starting over returns to the l
 test "a play that's taken over from its very start is still practice" {
   set_time_limit(400s)
   tab = open_game()
-  _ = player.lean_through(tab, orders.book[0])
+  _ = player.lean_through(tab, frank)
   tab.click("Skip")
   tab.store(:local, "bests", none)
   saved = player.all_saved(tab)

@@ -1,15 +1,15 @@
+import ./customers { frank }
 import ./plays
 
 test "one long press leaves one dent, where the press ended" {
-  order = orders.book[0]
-  job = plays.played(order, ".".repeat(10) + "#".repeat(8))
+  job = plays.played(frank, ".".repeat(10) + "#".repeat(8))
   opened = Delivery(job)
 
   // From section 40, the squeeze after n ticks is 72.2 mm × (1 - 0.928^n). That's 65.6 mm after 32
   // ticks, just short of the 66 mm that reaches the limit.
   expect opened.dent_count == 0 and opened.percent_recovered() == 100
 
-  dented = Delivery(plays.played(order, ".".repeat(10) + "#".repeat(10)))
+  dented = Delivery(plays.played(frank, ".".repeat(10) + "#".repeat(10)))
   low = List.filled_by(320, i => i).filter(i => dented.heights[i] != opened.heights[i])
   expect low == [72, 73, 74, 75, 76, 77, 78, 79]
   expect dented.dent_count == 8 and dented.percent_recovered() == 97

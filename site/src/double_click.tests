@@ -1,7 +1,7 @@
 // A double click or tap counts as one click, whatever comes to lie under the pointer.
 import test_tabs { BrowserTab, css, wait }
 import ./art/point { Point, xy }
-import ./orders
+import ./customers { frank }
 import ./player { open_game, text }
 import ./plays
 
@@ -126,7 +126,7 @@ test "on every screen, a double click or tap on a button does just what a single
   set_time_limit(400s)
   (width, height, is_touch) = each((1280, 800, false), (390, 660, true), (568, 320, true))
   tab = open_game(has_touch: is_touch)
-  player.save_best(tab, orders.book[0], plays.recorded(orders.book[0], _ => true))
+  player.save_best(tab, frank, plays.recorded(frank, _ => true))
   tab.resize(width, height)
   tab.set_frame_rate(5)
   var differing = List<Text>()
@@ -152,7 +152,7 @@ test "on every screen, a double click or tap on a button does just what a single
 test "after a click on a button, Space and a later or farther press all start the belt" {
   is_touch = each(false, true)
   tab = open_game(has_touch: is_touch)
-  player.save_best(tab, orders.book[0], plays.recorded(orders.book[0], _ => true))
+  player.save_best(tab, frank, plays.recorded(frank, _ => true))
   started = ["space", "later", "farther", "too soon"].map(kind => {
     tab.click("Replay my best")
     place = middle_of(tab, "Back")
@@ -191,7 +191,7 @@ test "quick taps all count, from the one that starts the belt, and straight afte
 
 test "a double tap that opens a replay doesn't move its slider, and quick taps on that all do" {
   tab = open_game(has_touch: true)
-  player.save_best(tab, orders.book[0], plays.recorded(orders.book[0], _ => true))
+  player.save_best(tab, frank, plays.recorded(frank, _ => true))
   tab.resize(568, 320)
   place = middle_of(tab, "Replay my best")
   press_twice_at(tab, place, true)

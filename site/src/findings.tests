@@ -1,5 +1,5 @@
 import test_tabs { wait }
-import ./orders
+import ./customers { frank, gloria }
 import ./player { findings, open_game, text }
 
 with test_tabs
@@ -34,7 +34,7 @@ test "choosing one of the held play's findings goes to 60 steps before it, and s
 test "a replay says when there are no lumps on the highest side" {
   set_time_limit(240s)
   tab = open_game()
-  _ = player.lean_through(tab, orders.book[0])
+  _ = player.lean_through(tab, frank)
   tab.click("Skip")
   tab.click("Replay")
   expect findings(tab) == "First dent at step 20|Too wide at step 310|no lumps"
@@ -51,7 +51,7 @@ test "a replay lists no dent if there wasn't one, and has a tap that fell betwee
   tab.click("Replay")
   expect findings(tab) == "Too wide at step 328|springs at 205 cm|pillow at 396 cm"
   tab.press("right")
-  expect player.moment(tab) == player.expected_moment(orders.book[3], [true])
+  expect player.moment(tab) == player.expected_moment(gloria, [true])
   tab.press("right")
-  expect player.moment(tab) == player.expected_moment(orders.book[3], [true, false])
+  expect player.moment(tab) == player.expected_moment(gloria, [true, false])
 }

@@ -1,26 +1,27 @@
+import ./customers { frank, gloria, marmalade }
 import ./orders
 import ./plays
 
 fn partly_played(ticks: Int, is_held: fn(Int) -> Bool) -> Job {
-  var job = Job(orders.book[0].sections())
+  var job = Job(frank.sections())
   for i in 0..ticks { job.tick(is_held(i)) }
   job
 }
 
 fn forecast_after(ticks: Int, is_held: fn(Int) -> Bool) -> Forecast {
-  Forecast(partly_played(ticks, is_held), orders.book[0].lumps)
+  Forecast(partly_played(ticks, is_held), frank.lumps)
 }
 
 test "a player who lets go gets just what was forecast" {
   var job = partly_played(each(0, 90, 200), i => i % 4 != 0)
-  expected = Forecast(job, orders.book[0].lumps).landing else panic("no lump is coming")
+  expected = Forecast(job, frank.lumps).landing else panic("no lump is coming")
   while not job.is_finished() { job.tick(false) }
   expect job.roll.strips.find_where(it => it.section == expected.lump.middle) == expected.strip
 }
 
 test "each footing is the height at which its section really lands" {
   var job = partly_played(200, _ => false)
-  footings = Forecast(job, orders.book[0].lumps).footings
+  footings = Forecast(job, frank.lumps).footings
   outer_turn = job.roll.strips[job.roll.strips.size - 360..].map(strip => strip.outer())
   lowest = outer_turn.min() else panic("the roll is empty")
   expect footings[0].section == 200 - 34 and footings.size > 100
@@ -118,9 +119,9 @@ fn verdict_at(order: orders.Order, moment: Int, held: Int) -> Text? {
 }
 
 test "a lump lands clear, on another, or over one that may be two turns down" {
-  expect verdict_at(orders.book[0], 200, 1) == "pillow will land clear"
-  expect verdict_at(orders.book[1], 244, 999) == "springs will land on springs!"
-  expect verdict_at(orders.book[3], 189, 999) == "springs will land over pillow"
+  expect verdict_at(frank, 200, 1) == "pillow will land clear"
+  expect verdict_at(marmalade, 244, 999) == "springs will land on springs!"
+  expect verdict_at(gloria, 189, 999) == "springs will land over pillow"
 }
 
 // The lumps whose middle two thirds are under a lump's middle in a finished roll, outermost first.

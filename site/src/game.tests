@@ -1,9 +1,9 @@
 // Frank's order is played in review_card.tests. These play each of the others to its end.
 import json
 import test_tabs { BrowserTab, css }
+import ./customers { clive, ember, gloria, marmalade, monty }
 import ./job { Job }
 import ./player { heat, open_game, text }
-import ./orders { Customer }
 import ./plays
 
 with test_tabs
@@ -27,9 +27,8 @@ fn expect_page_shows(tab: BrowserTab, order: Order, expected: Job) {
   }
 }
 
-// Plays a customer's order, checking the page after every beat, and skips to the review.
-fn play_to_review(tab: BrowserTab, customer: Customer, beats: Str) {
-  wanted = orders.book[Int(customer)]
+// Plays an order, checking the page after every beat, and skips to the review.
+fn play_to_review(tab: BrowserTab, wanted: Order, beats: Str) {
   player.wind_order(tab, wanted, beats, expected => expect_page_shows(tab, wanted, expected))
   tab.click("Skip")
 }
@@ -57,7 +56,7 @@ test "Marmalade's mattress is judged by her box and her length, and saved under 
   set_time_limit(240s)
   tab = open_game()
   tab.store(:local, "bests", as_saved([("dachshund", 1, 90, 200)]))
-  play_to_review(tab, :cat, "#".repeat(200))
+  play_to_review(tab, marmalade, "#".repeat(200))
   expect verdict(tab)
     == "Marmalade says 1 of 5 stars: Nearly the right box. Was it run over on the way?"
   expect findings(tab)
@@ -76,7 +75,7 @@ test "Monty's new best replaces his own score, and leads on to Gloria" {
   set_time_limit(240s)
   tab = open_game()
   tab.store(:local, "bests", as_saved([("dachshund", 5, 50, 0), ("python", 5, 60, 0)]))
-  play_to_review(tab, :python, plays.five_star(:python))
+  play_to_review(tab, monty, plays.five_star_for(monty))
   expect verdict(tab)
     == "Monty says 5 of 5 stars: Sssuperb. I couldn't have squeezed it better myself."
   expect findings(tab)
@@ -86,7 +85,7 @@ test "Monty's new best replaces his own score, and leads on to Gloria" {
 
   // Its presses are saved with it, step for step.
   presses =
-    List.filled_by(454, i => if plays.is_held(plays.five_star(:python), i) { "#" } else { "." })
+    List.filled_by(454, i => if plays.is_held(plays.five_star_for(monty), i) { "#" } else { "." })
   expect tab.stored(:local, "recordings") == `{"presses":{"python":"` + presses.join("") + `"}}`
 
   tab.click("Next: Gloria")
@@ -99,7 +98,7 @@ test "Gloria's box is just as ordered, and her score doesn't erase one from anot
 
   // This tab never hears of the other's score.
   tab.store(:local, "bests", as_saved([("cat", 3, 70, 0)]), is_heard: false)
-  play_to_review(tab, :giraffe, plays.five_star(:giraffe))
+  play_to_review(tab, gloria, plays.five_star_for(gloria))
   expect verdict(tab)
     == "Gloria says 5 of 5 stars: Head and shoulders above the rest, and I should know."
   expect findings(tab)
@@ -110,8 +109,8 @@ test "Gloria's box is just as ordered, and her score doesn't erase one from anot
 test "one slip costs Clive a star, which is still enough to move on" {
   set_time_limit(240s)
   tab = open_game()
-  best = plays.five_star(:crocodile)
-  play_to_review(tab, :crocodile, best[..24] + "######" + best[30..])
+  best = plays.five_star_for(clive)
+  play_to_review(tab, clive, best[..24] + "######" + best[30..])
   expect verdict(tab) == "Clive says 4 of 5 stars: What a tiny box! But I keep finding a dent."
   expect findings(tab)
     == "The box|70 cm drum case|2 cm smaller than ordered|"
@@ -124,7 +123,7 @@ test "one slip costs Clive a star, which is still enough to move on" {
 test "Princess Ember's order is the last, so even five stars only offers another try" {
   set_time_limit(240s)
   tab = open_game()
-  play_to_review(tab, :dragon, plays.five_star(:dragon))
+  play_to_review(tab, ember, plays.five_star_for(ember))
   expect verdict(tab)
     == "Princess Ember says 5 of 5 stars: I can feel every pea. You shall have half my kingdom."
   expect findings(tab)
@@ -139,7 +138,7 @@ test "Princess Ember's order is the last, so even five stars only offers another
 test "turned around, Monty's belt, figures and forecast follow the rules to five stars" {
   set_time_limit(240s)
   tab = open_game()
-  turned = orders.book[2].turned()
+  turned = monty.turned()
   player.wind_order(tab, turned, plays.five_star_for(turned), expected => {
     expect_page_shows(tab, turned, expected)
     expect text(tab, ".turned") == "Turned around"

@@ -77,7 +77,7 @@ test "however it's played, the roll is the whole mattress in order, stacked on i
 // The generated mattresses above are all shorter than the real ones.
 test "every order's roll is the whole mattress, and holds all the foam that went onto it" {
   order = orders.book[each(0..orders.book.size)]
-  play = each("", "#".repeat(200), plays.five_star(order.customer))
+  play = each("", "#".repeat(200), plays.five_star_for(order))
   var job = Job(order.sections()), fed_area = 0.0, wound_area = 0.0
   while not job.is_finished() {
     laid = job.roll.strips.size

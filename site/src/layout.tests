@@ -4,6 +4,7 @@ import test_tabs { BoundingBox, BrowserTab, becomes_true, css, wait }
 import ./art/factory
 import ./art/point { Point, xy }
 import ./art/pose { Pose }
+import ./customers { ember, frank, monty }
 import ./forecast { Forecast }
 import ./job { Job }
 import ./orders { Order }
@@ -151,8 +152,7 @@ fn spoiled_sizes(tab: BrowserTab, order: Order, job: Job) -> List<(Int, Int)> {
 
 test "at every size, the new ticket, a replay and practice fit, and leave the machine in view" {
   set_time_limit(400s)
-  (order, finding_count) =
-    each((orders.book[2], 6), (orders.book[5], 4), (orders.book[5].turned(), 4))
+  (order, finding_count) = each((monty, 6), (ember, 4), (ember.turned(), 4))
   whole = awkward_play(order)
   tab = open_game(has_touch: each(false, true))
   player.save_best(tab, order, whole)
@@ -167,13 +167,12 @@ test "at every size, the new ticket, a replay and practice fit, and leave the ma
 }
 
 test "on a touch screen, Princess Ember's ticket that offers a replay leaves the roller in view" {
-  order = orders.book[5]
   tab = open_game(has_touch: true)
-  player.save_best(tab, order.turned(), plays.recorded(order.turned(), _ => true))
+  player.save_best(tab, ember.turned(), plays.recorded(ember.turned(), _ => true))
   expect tab.is_visible("Replay my best")
   spoiled = [(390, 750), (360, 720)].filter(((width, height)) => {
     tab.resize(width, height)
-    not is_machine_in_view(tab, order, Job(order.sections()))
+    not is_machine_in_view(tab, ember, Job(ember.sections()))
   })
 
   expect spoiled == []
@@ -241,8 +240,7 @@ test "at every size and all through every order, Paused is off the bars, the rol
   tab = open_game(has_touch: each(false, true))
 
   // A turned practice has both of the other marks, which have to keep clear too.
-  frank = orders.book[0].turned()
-  player.save_best(tab, frank, plays.recorded(frank, _ => true))
+  player.save_best(tab, frank.turned(), plays.recorded(frank.turned(), _ => true))
   tab.click("Replay my best")
   tab.click("Take over")
   expect text(tab, ".notice, .marks > *") == "Paused|Practice|Turned around"

@@ -1,5 +1,6 @@
 import json
 import test_tabs { BrowserTab, css, wait }
+import ./customers { frank, gloria, marmalade }
 import ./orders
 import ./player { heat, open_game, text }
 import ./plays
@@ -72,7 +73,7 @@ test "one damaged score doesn't cost the player another" {
   tab = open_game()
   tab.store(:local, "bests", `{"scores":{` + cat + `,"python":{"stars":9}}}`)
   tab.reload()
-  _ = player.lean_through(tab, orders.book[0])
+  _ = player.lean_through(tab, frank)
   expect tab.stored(:local, "bests")
     == `{"scores":{` + cat + `,"dachshund":{"stars":1,"box_width":58,"dent_count":97}}}`
 }
@@ -109,7 +110,7 @@ test "a first score is saved at once, but its star waits for the review" {
   set_time_limit(240s)
   tab = open_game()
   tab.store(:local, "bests", `{"scores":{"cat":{"stars":3,"box_width":74,"dent_count":0}}}`)
-  _ = player.lean_through(tab, orders.book[3])
+  _ = player.lean_through(tab, gloria)
   expect row_stars(tab) == [0, 3, 0, 0, 0, 0]
 
   // A second tab loads what a reload would.
@@ -159,11 +160,11 @@ test "a tie leaves the replay that another tab saved, though this one never hear
 test "a score whose presses are wrong or damaged has no replay, and Frank keeps his" {
   set_time_limit(240s)
   tab = open_game()
-  frank = `"dachshund":{"stars":1,"box_width":58,"dent_count":97}`
+  his_score = `"dachshund":{"stars":1,"box_width":58,"dent_count":97}`
   tab.store(
     :local,
     "bests",
-    `{"scores":{"cat":{"stars":3,"box_width":74,"dent_count":0},` + frank + "}}",
+    `{"scores":{"cat":{"stars":3,"box_width":74,"dent_count":0},` + his_score + "}}",
   )
 
   for (presses, is_offered) in [
@@ -174,8 +175,12 @@ test "a score whose presses are wrong or damaged has no replay, and Frank keeps 
     (Text("[1,2]"), false),
     (Text("null"), false),
   ] {
-    his = json.quote("#".repeat(354))
-    tab.store(:local, "recordings", `{"presses":{"cat":` + presses + `,"dachshund":` + his + "}}")
+    his_presses = json.quote("#".repeat(354))
+    tab.store(
+      :local,
+      "recordings",
+      `{"presses":{"cat":` + presses + `,"dachshund":` + his_presses + "}}",
+    )
     saved = player.all_saved(tab)
     tab.reload()
     expect row_stars(tab) == [1, 3, 0, 0, 0, 0]
@@ -194,7 +199,7 @@ test "a score whose presses are wrong or damaged has no replay, and Frank keeps 
 test "a best that was fed turned around is replayed that way" {
   set_time_limit(120s)
   tab = open_game()
-  turned = orders.book[1].turned()
+  turned = marmalade.turned()
   player.save_best(tab, turned, plays.recorded(turned, _ => true))
   ticket = tab.screen()
   tab.click("Replay my best")

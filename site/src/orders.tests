@@ -1,3 +1,4 @@
+import ./customers { marmalade, monty }
 import ./delivery { Delivery }
 import ./plays
 
@@ -54,8 +55,8 @@ fn outcome(order: Order, play: Str) -> (Int, Int, Int) {
 }
 
 test "turned around, each lump is as far from the leading end as it was from the other" {
-  expect book[1].turned().lumps == [lump(:springs, 112), lump(:springs, 202), lump(:springs, 292)]
-  expect book[2].turned().lumps
+  expect marmalade.turned().lumps == [lump(:springs, 112), lump(:springs, 202), lump(:springs, 292)]
+  expect monty.turned().lumps
     == [lump(:padding, 74), lump(:pillow, 179), lump(:padding, 256), lump(:padding, 334)]
 }
 
@@ -83,7 +84,7 @@ test "turned around, the held plays get one star, and the best ones five with no
 // The last number adds up every strip's outer radius, so that the smallest change to a roll shows.
 test "fed the usual way, every order makes the rolls that it always did" {
   rolls = book.map(order => {
-    ["", "#".repeat(200), plays.five_star(order.customer)].map(play => {
+    ["", "#".repeat(200), plays.five_star_for(order)].map(play => {
       strips = plays.played(order, play).roll.strips
       (outcome(order, play), strips.sum(strip => strip.outer()))
     })

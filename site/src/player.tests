@@ -3,6 +3,7 @@ import json
 import test_tabs { BrowserTab, becomes_true, css, open_blank_tab, wait }
 import ./bests { Bests, Score }
 import ./boxes
+import ./customers { marmalade }
 import ./job { Job }
 import ./orders { Order }
 import ./play { Play }
@@ -118,7 +119,7 @@ pub const window_sizes: List<(Int, Int)> = [
 
 // The held play is Marmalade's order, with the button held from start to finish.
 pub fn review_held_play(tab: BrowserTab) {
-  _ = lean_through(tab, orders.book[1])
+  _ = lean_through(tab, marmalade)
   tab.click("Skip")
 }
 

@@ -8,7 +8,7 @@ import ./play { Play }
 pub const sections_per_beat = 4
 
 // These were found by a search, and have to be found again if the machine is retuned.
-pub fn five_star(customer: Customer) -> Text {
+fn five_star(customer: Customer) -> Text {
   match customer {
     :dachshund => "###.####.#.##.#.#####.###..##.#..#########..####.####...#.###..##.#####..####.##"
     :cat => "#..######..#.#..#.#######.##.##.###.#.###.###.#.##.#####....#...#.########.###.."

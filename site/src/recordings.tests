@@ -1,6 +1,6 @@
+import ./customers { frank, marmalade }
 import ./plays
 
-const marmalade = orders.book[1]
 const held_score = Score { stars: 1, box_width: 68, dent_count: 145 }
 const gentle_score = Score { stars: 3, box_width: 74, dent_count: 0 }
 
@@ -24,7 +24,7 @@ test "presses are only offered for the very score that they make" {
     expect saved.play_for(marmalade, other) is none
   }
 
-  expect saved.play_for(orders.book[0], held_score) is none
+  expect saved.play_for(frank, held_score) is none
 }
 
 test "damaged presses aren't offered, even where the damage couldn't change the score" {
@@ -63,7 +63,7 @@ test "presses are only offered the way that they were fed" {
 
 // Left alone, Frank's order gets the same score either way.
 test "a tie that was fed the other way only fills a gap" {
-  first = each(orders.book[0], orders.book[0].turned())
+  first = each(frank, frank.turned())
   second = first.turned()
   (earlier, tie) = (plays.recorded(first, _ => false), plays.recorded(second, _ => false))
   best = Score(first, earlier.job)

@@ -1,3 +1,4 @@
+import ./customers { frank, gloria, marmalade }
 import ./plays
 
 fn held(order: Order) -> Replay { Replay(order, plays.recorded(order, _ => true)) }
@@ -8,19 +9,18 @@ fn findings(found: Replay) -> (Int?, Int?, List<Text>) {
 }
 
 test "the held play has two sets of springs on its highest side" {
-  found = held(orders.book[1])
+  found = held(marmalade)
   expect findings(found) == (20, 304, ["springs 178", "springs 268"])
   expect [20, 304, 178, 268].map(moment_before) == [0, 244, 118, 208]
   expect found.steps.size == 414
 }
 
 test "Frank's order, held throughout, has no lumps on its highest side" {
-  expect findings(held(orders.book[0])) == (20, 310, [])
+  expect findings(held(frank)) == (20, 310, [])
 }
 
 test "Gloria's order, pressed for its first step alone, has no dent" {
-  order = orders.book[3]
-  expect findings(Replay(order, plays.recorded(order, moment => moment == 0)))
+  expect findings(Replay(gloria, plays.recorded(gloria, moment => moment == 0)))
     == (none, 328, ["springs 205", "pillow 396"])
 }
 

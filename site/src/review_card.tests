@@ -1,5 +1,5 @@
 import test_tabs { BrowserTab, TestColor, css, wait }
-import ./orders
+import ./customers { frank, gloria }
 import ./player { open_game, text, wait_ticks }
 import ./plays
 
@@ -24,8 +24,8 @@ fn frame_under(tab: BrowserTab, section: Int) -> TestColor {
 
 test "a well packed mattress is boxed, opened and given five stars" {
   set_time_limit(180s)
-  play = plays.five_star(:dachshund)
-  expect Delivery(plays.played(orders.book[0], play)).box_width == 50
+  play = plays.five_star_for(frank)
+  expect Delivery(plays.played(frank, play)).box_width == 50
 
   tab = open_game()
   tab.store(:local, "bests", four_stars)
@@ -60,7 +60,7 @@ test "a careless one loses stars, and the bed shows just where it was dented" {
 
   // The second press lasts 40 ticks from section 40, and so dents sections 72 to 79.
   play = "#" + ".".repeat(9) + "#".repeat(10)
-  expect Delivery(plays.played(orders.book[0], play)).box_width == 68
+  expect Delivery(plays.played(frank, play)).box_width == 68
 
   tab = open_game()
   tab.store(:local, "bests", four_stars)
@@ -99,7 +99,7 @@ fn claims_new_best(seen: Str?, saved: Str?) -> Bool {
   tab = open_game()
   tab.store(:local, "bests", seen)
   tab.store(:local, "bests", saved, is_heard: false)
-  _ = player.lean_through(tab, orders.book[0])
+  _ = player.lean_through(tab, frank)
   tab.click("Skip")
   expect text(tab, ".review b") == "58 cm hatbox|69% sprang back"
   tab.count(css(".new-best")) == 1
@@ -125,7 +125,7 @@ test "a new best is one that beats what was saved, whatever the page had seen" {
 test "a review that takes five stars says that one is the least" {
   set_time_limit(240s)
   tab = open_game()
-  _ = player.lean_through(tab, orders.book[3])
+  _ = player.lean_through(tab, gloria)
   tab.click("Skip")
   expect text(tab, ".review dt") == "The box: −2 stars|The mattress: −3 stars"
   expect text(tab, ".review b") == "78 cm drum case|77% sprang back"

@@ -1,14 +1,12 @@
 import test_tabs { BrowserTab, TestColor, css, wait }
+import ./customers { frank, marmalade }
 import ./job { Job }
-import ./orders
 import ./player { heat, moment, open_game, text }
 import ./plays
 
 with test_tabs
 
-fn held_moment(steps: Size) -> Text {
-  player.expected_moment(orders.book[1], List.filled(steps, true))
-}
+fn held_moment(steps: Size) -> Text { player.expected_moment(marmalade, List.filled(steps, true)) }
 
 // The first and last step of each mark in one of the track's lanes.
 fn marks(tab: BrowserTab, lane: Str) -> List<(Int, Int)> {
@@ -51,7 +49,7 @@ test "the held play's replay shows each moment, and goes back to the same review
   (pressed, dented, overheated) =
     (marks(tab, "pressed"), marks(tab, "dented"), marks(tab, "overheated"))
   expect pressed == [(1, 414)]
-  var job = Job(orders.book[1].sections())
+  var job = Job(marmalade.sections())
   for step in 1..=414 {
     dents = job.dent_count()
     job.tick(true)
@@ -126,17 +124,16 @@ fn picture(tab: BrowserTab) -> List<TestColor> {
 
 test "a moment is drawn the same whether it was jumped to, stepped back to or run to" {
   set_time_limit(240s)
-  order = orders.book[1]
-  beats = plays.five_star(:cat)
-  whole = plays.recorded(order, now => plays.is_held(beats, now))
+  beats = plays.five_star_for(marmalade)
+  whole = plays.recorded(marmalade, now => plays.is_held(beats, now))
   tab = open_game()
-  player.save_best(tab, order, whole)
+  player.save_best(tab, marmalade, whole)
   tab.click("Replay my best")
   tab.type("Moment", "200")
   tab.press("p")
   wait(2.1s)
   tab.press("p")
-  expect moment(tab) == player.expected_moment(order, whole.presses[..235])
+  expect moment(tab) == player.expected_moment(marmalade, whole.presses[..235])
   run_to = picture(tab)
 
   tab.press("right")
@@ -156,7 +153,7 @@ test "a moment is drawn the same whether it was jumped to, stepped back to or ru
 test "pressing things at random in a replay never breaks the page" {
   set_time_limit(240s)
   tab = open_game()
-  player.save_best(tab, orders.book[0], plays.recorded(orders.book[0], _ => true))
+  player.save_best(tab, frank, plays.recorded(frank, _ => true))
   tab.click("Replay my best")
   tab.run_random_steps(40)
 }

@@ -1,5 +1,6 @@
 // Turning a mattress around, on the page.
 import test_tabs { BrowserTab, becomes_true, css, wait }
+import ./customers { gloria, marmalade, monty }
 import ./orders { Order }
 import ./player { heat, open_game, text }
 import ./plays
@@ -37,7 +38,7 @@ test "turning marks the play from its ticket through its review, and doesn't sta
   tab.press("enter")
   expect not is_marked(tab) and tab.is_visible("Hold to start")
   tab.press("enter")
-  _ = player.lean_on(tab, orders.book[1])
+  _ = player.lean_on(tab, marmalade)
   expect is_marked(tab)
   wait(5s)
   tab.press("t")
@@ -78,10 +79,10 @@ test "T turns it back, and does nothing once the play has begun" {
 
 test "it stays turned for another try, and choosing a customer or reloading gives the usual way" {
   set_time_limit(400s)
-  monty = orders.book[2].turned()
+  turned = monty.turned()
   tab = open_game()
-  player.choose(tab, monty)
-  expect held(tab, monty) == "Turned around: 1, 72 cm, 160 cm stayed dented"
+  player.choose(tab, turned)
+  expect held(tab, turned) == "Turned around: 1, 72 cm, 160 cm stayed dented"
   tab.click("Try again")
   expect is_marked(tab)
   player.hold_for(tab, 20)
@@ -89,11 +90,11 @@ test "it stays turned for another try, and choosing a customer or reloading give
   expect is_marked(tab) and tab.is_visible("Hold to start")
   player.hold_for(tab, 20)
   tab.click("Start over")
-  expect held(tab, monty) == "Turned around: 1, 72 cm, 160 cm stayed dented"
+  expect held(tab, turned) == "Turned around: 1, 72 cm, 160 cm stayed dented"
 
   tab.click("Next: Gloria")
   expect not is_marked(tab)
-  player.choose(tab, monty)
+  player.choose(tab, turned)
   tab.click("Monty")
   expect not is_marked(tab)
   tab.press("t")
@@ -105,7 +106,6 @@ test "it stays turned for another try, and choosing a customer or reloading give
 
 test "a customer has one best, whichever way it was fed" {
   set_time_limit(400s)
-  gloria = orders.book[3]
   tab = open_game()
   tab.click("Gloria")
   expect held(tab, gloria) == ": 1, 78 cm, 108 cm stayed dented"
@@ -128,7 +128,7 @@ test "a customer has one best, whichever way it was fed" {
 
 test "a best's replay and its practice lie as it was played, and the ticket stays as it was left" {
   set_time_limit(240s)
-  (usual, turned) = (orders.book[1], orders.book[1].turned())
+  (usual, turned) = (marmalade, marmalade.turned())
   (best, on_ticket, ending, practiced) = each(
     (turned, usual, "74 cm|111 cm", "Practice|Turned around: 1, 74 cm, 111 cm stayed dented"),
     (usual, turned, "68 cm|145 cm", "Practice: 1, 68 cm, 145 cm stayed dented"),

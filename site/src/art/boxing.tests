@@ -1,5 +1,5 @@
 import test_tabs { BrowserTab, TestColor, css, wait }
-import ../orders
+import ../customers { ember, monty }
 import ../player
 import ../roll { Roll }
 
@@ -58,9 +58,9 @@ fn expect_roll_in_box(ruler: Ruler, wound: Roll, radius: F64) {
 test "the roll is drawn inside its box and to the same scale, and the lid covers both"
     with test_tabs {
   set_time_limit(240s)
-  (number, radius) = each((2, 350.0), (5, 470.0))
+  (order, radius) = each((monty, 350.0), (ember, 470.0))
   tab = player.open_game()
-  wound = player.lean_through(tab, orders.book[number]).roll
+  wound = player.lean_through(tab, order).roll
   wait(1.8s)
   for (width, height) in [(390, 800), (1280, 800)] {
     tab.resize(width, height, pixel_ratio: 2.0)

@@ -1,5 +1,5 @@
 import test_tabs { BrowserTab, TestColor, css, wait }
-import ../orders
+import ../customers { frank, gloria, marmalade, monty }
 import ../play { Play }
 import ../player
 import ../plays
@@ -28,9 +28,8 @@ fn color_at(tab: BrowserTab, camera: Camera, place: Point) -> TestColor {
 test "late in Monty's order, the red line, the ordered box and the pin are in their places"
     with test_tabs {
   set_time_limit(240s)
-  order = orders.book[2]
   tab = player.open_game()
-  tab.click(order.name)
+  tab.click(monty.name)
   tab.set_frame_rate(10)
   wait(200ms)
   tab.key_down("space")
@@ -40,12 +39,12 @@ test "late in Monty's order, the red line, the ordered box and the pin are in th
   wait(200ms)
 
   // That was 307.8 ticks, so his last lump is on its way to the roller.
-  var job = Job(order.sections())
+  var job = Job(monty.sections())
   for _ in 0..306 { job.tick(true) }
   before = Pose(job)
   job.tick(true)
   pose = before.toward(Pose(job), 0.8)
-  camera = camera_of(tab, order, job, pose)
+  camera = camera_of(tab, monty, job, pose)
 
   // The line and the mattress's top rise over the lump, and fall again.
   for section in 316..380 by 3 {
@@ -78,7 +77,7 @@ fn paused_after(ticks: Int, has_touch: Bool = false) -> (BrowserTab, Job) {
   player.start(tab)
   player.wait_ticks(ticks)
   tab.press("p")
-  var job = Job(orders.book[0].sections())
+  var job = Job(frank.sections())
   for _ in 0..ticks { job.tick(true) }
   (tab, job)
 }
@@ -88,7 +87,7 @@ fn is_alarm_whole(tab: BrowserTab, job: Job, size: (Int, Int)) -> Bool {
   expect job.roller.is_overheated
   tab.resize(size.0, size.1)
   wait(50ms)
-  camera = camera_of(tab, orders.book[0], job, Pose(job))
+  camera = camera_of(tab, frank, job, Pose(job))
 
   // The pill is 1.75 times as tall as its text, and its edges are blurred.
   x = -feed.roller_radius - camera.text_size() * 3.5
@@ -122,7 +121,7 @@ test "each bar is under its section, and shows the hill that the section lands o
 
   // The pause came four fifths of the way through a tick.
   pose = Pose(before).toward(Pose(job), 0.8)
-  camera = camera_of(tab, orders.book[0], job, pose)
+  camera = camera_of(tab, frank, job, pose)
 
   // A bar stands 150 mm below the belt. It's 6 mm tall, and four fifths of its hill's height more.
   lowest = List.filled_by(360, i => job.roll.outline(i)).min() else panic("there's no outline")
@@ -188,7 +187,7 @@ test "at 1280 by 800, the ordered ring is drawn all the way round its bottom" wi
   var before = Job(job.sections)
   for _ in 0..195 { before.tick(true) }
   pose = Pose(before).toward(Pose(job), 0.8)
-  camera = camera_of(tab, orders.book[0], job, pose)
+  camera = camera_of(tab, frank, job, pose)
 
   // The stand hides the very bottom, and the ring is dashed.
   for first in [167, 186] {
@@ -202,7 +201,7 @@ test "at 1280 by 800, the ordered ring is drawn all the way round its bottom" wi
 fn is_line_drawn(tab: BrowserTab, job: Job) -> Bool {
   wait(200ms)
   pose = Pose(job)
-  camera = camera_of(tab, orders.book[1], job, pose)
+  camera = camera_of(tab, marmalade, job, pose)
   degrees = List.filled_by(360, i => i).max_by(i => job.roll.outline(359 - i)) else panic("no roll")
   [0.1, 0.4, 0.7, 1.0].all(share => {
     color_at(tab, camera, pose.spindle().around(pose.reach * share, F64(degrees))) == gold
@@ -215,7 +214,7 @@ test "a replay's last moment has a line to the highest point, however it's reach
   player.review_held_play(tab)
   tab.click("Replay")
   tab.resize(1280, 800)
-  whole = plays.recorded(orders.book[1], _ => true)
+  whole = plays.recorded(marmalade, _ => true)
   tab.press("end")
   expect is_line_drawn(tab, whole.job)
   tab.press("left")
@@ -246,7 +245,7 @@ fn lies_as(tab: BrowserTab, order: Order) -> List<Bool> {
 
 test "the belt, the overview and the pin follow a turn at once" with test_tabs {
   set_time_limit(120s)
-  (usual, turned) = (orders.book[2], orders.book[2].turned())
+  (usual, turned) = (monty, monty.turned())
   tab = player.open_game()
   tab.click("Monty")
   tab.resize(1280, 560, pixel_ratio: 2.0)
@@ -260,9 +259,8 @@ test "the belt, the overview and the pin follow a turn at once" with test_tabs {
 test "a pause leaves the picture at its full brightness, with nothing over the bars"
     with test_tabs {
   set_time_limit(240s)
-  order = orders.book[1]
   tab = player.open_game()
-  tab.click(order.name)
+  tab.click(marmalade.name)
   tab.set_frame_rate(10)
   wait(200ms)
   tab.key_down("space")
@@ -270,9 +268,9 @@ test "a pause leaves the picture at its full brightness, with nothing over the b
   tab.resize(1280, 800)
   tab.set_frame_rate(25)
   wait(40ms)
-  var job = Job(order.sections())
+  var job = Job(marmalade.sections())
   for _ in 0..150 { job.tick(true) }
-  camera = camera_of(tab, order, job, Pose(job))
+  camera = camera_of(tab, marmalade, job, Pose(job))
 
   // This is inside the mattress, above the red line and ahead of the next springs.
   foam = xy(-570.0, -45.0)
@@ -313,14 +311,13 @@ fn guides_at(
 
 test "the tag and the pin are green, yellow or red, as their words say" with test_tabs {
   set_time_limit(120s)
-  (number, held, moment, words, color) = each(
-    (0, 1, 200, "pillow will land clear", green),
-    (0, 170, 170, "pillow will land over pillow", yellow),
-    (0, 170, 227, "pillow will land over pillow", yellow),
-    (3, 999, 189, "springs will land over pillow", yellow),
-    (1, 999, 244, "springs will land on springs!", warning),
+  (order, held, moment, words, color) = each(
+    (frank, 1, 200, "pillow will land clear", green),
+    (frank, 170, 170, "pillow will land over pillow", yellow),
+    (frank, 170, 227, "pillow will land over pillow", yellow),
+    (gloria, 999, 189, "springs will land over pillow", yellow),
+    (marmalade, 999, 244, "springs will land on springs!", warning),
   )
-  order = orders.book[number]
   whole = plays.recorded(order, now => now < held)
   tab = player.open_game()
   player.save_best(tab, order, whole)

@@ -1,11 +1,10 @@
-import ../orders
+import ../customers { frank, gloria }
 import ../plays
 
 fn distance(a: Point, b: Point) -> F64 { (a.x - b.x).hypot(a.y - b.y) }
 
 test "the drawn roll is the real one, and each turn touches the one beneath" {
-  order = orders.book[3]
-  job = plays.played(order, plays.five_star(order.customer))
+  job = plays.played(gloria, plays.five_star_for(gloria))
   pose = Pose(job)
   drawn = slices(job, pose, -800.0)
   expect drawn.size == job.roll.strips.size
@@ -17,7 +16,7 @@ test "the drawn roll is the real one, and each turn touches the one beneath" {
 }
 
 test "between any two ticks, the mattress is drawn in order and in one piece" {
-  var job = Job(orders.book[0].sections())
+  var job = Job(frank.sections())
   while not job.is_finished() {
     before = Pose(job)
     job.tick(job.position % 16 < 12)

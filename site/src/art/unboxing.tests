@@ -1,14 +1,13 @@
 import test_tabs { BrowserTab, TestColor, css, wait }
-import ../orders
+import ../customers { ember, frank, monty }
 import ../player
 import ../plays
 
 test "on the bed, a section swells from packed to its full height, unless it was dented" {
-  order = orders.book[0]
-  job = plays.played(order, ".".repeat(10) + "#".repeat(10))
+  job = plays.played(frank, ".".repeat(10) + "#".repeat(10))
   delivery = Delivery(job)
   heights = [landed, duration].map(seconds => {
-    scene = Scene { order, job, delivery, mood: :asleep, seconds }
+    scene = Scene { order: frank, job, delivery, mood: :asleep, seconds }
     [70, 79].map(section => height_now(scene, section) / exaggeration)
   })
 
@@ -23,7 +22,7 @@ test "the bed shows all of Monty's mattress at the height that it kept, and mark
     with test_tabs {
   set_time_limit(240s)
   tab = player.open_game()
-  job = player.lean_through(tab, orders.book[2])
+  job = player.lean_through(tab, monty)
   heights = Delivery(job).heights
   tab.click("Skip")
   tab.resize(1280, 800, pixel_ratio: 2.0)
@@ -79,14 +78,14 @@ fn is_bed_covered(tab: BrowserTab, order: Order, job: Job, size: (Int, Int)) -> 
 
 test "on a small phone, the review leaves Frank's mattress in view" with test_tabs {
   set_time_limit(240s)
-  (tab, job) = open_review(orders.book[0])
-  expect not is_bed_covered(tab, orders.book[0], job, (375, 553))
+  (tab, job) = open_review(frank)
+  expect not is_bed_covered(tab, frank, job, (375, 553))
 }
 
 test "on the smallest touch screen, the review of a turned practice leaves the mattress in view"
     with test_tabs {
   set_time_limit(240s)
-  order = orders.book[5].turned()
+  order = ember.turned()
   tab = player.open_game(has_touch: true)
   tab.resize(320, 480)
   player.save_best(tab, order, plays.recorded(order, _ => true))
@@ -102,7 +101,7 @@ test "on the smallest touch screen, the review of a turned practice leaves the m
 // Frank's mattress is drawn the tallest, and Princess Ember's card has the longest heading.
 test "at every size, the review leaves the mattress in view" with test_tabs {
   set_time_limit(240s)
-  order = plays.either_way[each(0, 5, 6, 11)]
+  order = each(frank, ember, frank.turned(), ember.turned())
   (tab, job) = open_review(order, has_touch: each(false, true))
   expect player.window_sizes.filter(size => is_bed_covered(tab, order, job, size)) == []
 }
@@ -110,7 +109,7 @@ test "at every size, the review leaves the mattress in view" with test_tabs {
 test "at every size, a practice review that explains its one star leaves the mattress in view"
     with test_tabs {
   set_time_limit(240s)
-  order = plays.either_way[each(0, 5, 6, 11)]
+  order = each(frank, ember, frank.turned(), ember.turned())
 
   // This loses five or six stars, either way.
   whole = plays.recorded(order, moment => moment < 150)
