@@ -153,7 +153,7 @@ test "the help pauses the belt, and Space closes it without starting the belt ag
 test "the help holds the boxing and the opening, which carry on from where they were" {
   set_time_limit(240s)
   tab = open_game()
-  _ = player.lean_through(tab, frank)
+  _ = player.choose_and_hold(tab, frank)
 
   // Boxing takes 4.6 seconds, and opening takes 6.4.
   for (scene, rest) in [

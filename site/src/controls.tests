@@ -32,7 +32,7 @@ fn practice_review(tab: BrowserTab) -> Text {
 test "practice carries on from the moment that was taken over, and Try again returns there" {
   set_time_limit(400s)
   tab = open_game()
-  player.review_held_play(tab)
+  player.review_held(tab, marmalade)
   expect tab.count(css(".practice")) == 0
 
   // Space is down as the player takes over, and that isn't a press.
@@ -61,7 +61,7 @@ test "a better score in practice isn't saved, and starting over returns to the l
   set_time_limit(400s)
   tab = open_game()
   tab.store(:local, "bests", `{"scores":{"cat":{"stars":1,"box_width":90,"dent_count":200}}}`)
-  player.review_held_play(tab)
+  player.review_held(tab, marmalade)
   expect tab.is_visible("New best")
   saved = player.all_saved(tab)
   take_over_at(tab, 19)
@@ -101,8 +101,7 @@ test "a better score in practice isn't saved, and starting over returns to the l
 test "a play that's taken over from its very start is still practice" {
   set_time_limit(400s)
   tab = open_game()
-  _ = player.lean_through(tab, frank)
-  tab.click("Skip")
+  player.review_held(tab, frank)
   tab.store(:local, "bests", none)
   saved = player.all_saved(tab)
   take_over_at(tab, 0)

@@ -2,24 +2,24 @@ import ./customers { frank }
 import ./plays
 
 test "one long press leaves one dent, where the press ended" {
-  job = plays.played(frank, ".".repeat(10) + "#".repeat(8))
+  job = plays.by_beats(frank, ".".repeat(10) + "#".repeat(8)).job
   opened = Delivery(job)
 
   // From section 40, the squeeze after n ticks is 72.2 mm × (1 - 0.928^n). That's 65.6 mm after 32
   // ticks, just short of the 66 mm that reaches the limit.
   expect opened.dent_count == 0 and opened.percent_recovered() == 100
 
-  dented = Delivery(plays.played(frank, ".".repeat(10) + "#".repeat(10)))
+  dented = Delivery(plays.by_beats(frank, ".".repeat(10) + "#".repeat(10)).job)
   low = List.filled_by(320, i => i).filter(i => dented.heights[i] != opened.heights[i])
   expect low == [72, 73, 74, 75, 76, 77, 78, 79]
   expect dented.dent_count == 8 and dented.percent_recovered() == 97
 }
 
 test "the share that sprang back is out of each mattress's own length, and is rounded down" {
-  leaned_on = orders.book.map(order => Delivery(plays.played(order, "#".repeat(200))))
-  expect leaned_on.map(sent => (sent.dent_count, sent.heights.size))
+  held = orders.book.map(order => Delivery(plays.held(order).job))
+  expect held.map(sent => (sent.dent_count, sent.heights.size))
     == [(97, 320), (145, 380), (157, 420), (108, 480), (155, 560), (145, 640)]
-  expect leaned_on.map(sent => sent.percent_recovered()) == [69, 61, 62, 77, 72, 77]
+  expect held.map(sent => sent.percent_recovered()) == [69, 61, 62, 77, 72, 77]
 }
 
 test "one dent in the longest mattress isn't 100%, and nothing but dents is 0%" {

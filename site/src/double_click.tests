@@ -1,7 +1,7 @@
 // A double click or tap counts as one click, whatever comes to lie under the pointer.
 import test_tabs { BrowserTab, css, wait }
 import ./art/point { Point, xy }
-import ./customers { frank }
+import ./customers { frank, marmalade }
 import ./player { open_game, text }
 import ./plays
 
@@ -57,7 +57,7 @@ test "a double click on Take over leaves the practice paused, and a fresh press 
   set_time_limit(240s)
   is_touch = each(false, true)
   tab = open_game(has_touch: is_touch)
-  player.review_held_play(tab)
+  player.review_held(tab, marmalade)
   tab.click("Replay")
   tab.click("Too wide at step 304")
   heat = player.heat(tab)
@@ -73,7 +73,7 @@ test "a double click on Try again, Back or Next stops at the ticket" {
   set_time_limit(240s)
   is_touch = each(false, true)
   tab = open_game(has_touch: is_touch)
-  player.review_held_play(tab)
+  player.review_held(tab, marmalade)
   press_twice(tab, "Try again", is_touch)
   expect text(tab, ".ticket :is(h2, .feed button)") == "Marmalade the cat|Turn it around"
 
@@ -82,7 +82,7 @@ test "a double click on Try again, Back or Next stops at the ticket" {
   expect text(tab, ".ticket :is(h2, .feed button)") == "Marmalade the cat|Turn it around"
 
   tab.resize(640, 480)
-  player.review_held_play(tab)
+  player.review_held(tab, marmalade)
   press_twice(tab, "Next: Monty", is_touch)
   expect text(tab, ".ticket :is(h2, .feed button)") == "Monty the python|Turn it around"
 }
@@ -126,7 +126,7 @@ test "on every screen, a double click or tap on a button does just what a single
   set_time_limit(400s)
   (width, height, is_touch) = each((1280, 800, false), (390, 660, true), (568, 320, true))
   tab = open_game(has_touch: is_touch)
-  player.save_best(tab, frank, plays.recorded(frank, _ => true))
+  player.save_best(tab, frank, plays.held(frank))
   tab.resize(width, height)
   tab.set_frame_rate(5)
   var differing = List<Text>()
@@ -152,7 +152,7 @@ test "on every screen, a double click or tap on a button does just what a single
 test "after a click on a button, Space and a later or farther press all start the belt" {
   is_touch = each(false, true)
   tab = open_game(has_touch: is_touch)
-  player.save_best(tab, frank, plays.recorded(frank, _ => true))
+  player.save_best(tab, frank, plays.held(frank))
   started = ["space", "later", "farther", "too soon"].map(kind => {
     tab.click("Replay my best")
     place = middle_of(tab, "Back")
@@ -191,7 +191,7 @@ test "quick taps all count, from the one that starts the belt, and straight afte
 
 test "a double tap that opens a replay doesn't move its slider, and quick taps on that all do" {
   tab = open_game(has_touch: true)
-  player.save_best(tab, frank, plays.recorded(frank, _ => true))
+  player.save_best(tab, frank, plays.held(frank))
   tab.resize(568, 320)
   place = middle_of(tab, "Replay my best")
   press_twice_at(tab, place, true)

@@ -1,13 +1,13 @@
 import test_tabs { wait }
-import ./customers { frank, gloria }
+import ./customers { frank, gloria, marmalade }
 import ./player { findings, open_game, text }
 
 with test_tabs
 
-test "choosing one of the held play's findings goes to 60 steps before it, and stops there" {
+test "choosing a finding of Marmalade's held play goes to 60 steps before it, and stops there" {
   set_time_limit(240s)
   tab = open_game()
-  player.review_held_play(tab)
+  player.review_held(tab, marmalade)
   tab.click("Replay")
   listed = [
     "First dent at step 20",
@@ -34,8 +34,7 @@ test "choosing one of the held play's findings goes to 60 steps before it, and s
 test "a replay says when there are no lumps on the highest side" {
   set_time_limit(240s)
   tab = open_game()
-  _ = player.lean_through(tab, frank)
-  tab.click("Skip")
+  player.review_held(tab, frank)
   tab.click("Replay")
   expect findings(tab) == "First dent at step 20|Too wide at step 310|no lumps"
 }

@@ -1,5 +1,6 @@
 import ./customers { frank, gloria, marmalade }
 import ./orders
+import ./play { Play }
 import ./plays
 
 fn partly_played(ticks: Int, is_held: fn(Int) -> Bool) -> Job {
@@ -94,13 +95,13 @@ fn expect_comes_true(now: Job, lumps: [Lump], next: Lump) {
 
 test "in every order, each lump's forecast comes true from its first tick and from its last" {
   order = plays.either_way[each(0..plays.either_way.size)]
-  play = each("", "#".repeat(200), plays.five_star_for(order))
+  beats = each(plays.left_alone, plays.held_throughout, plays.five_star_for(order))
   var job = Job(order.sections())
   for lump in order.lumps {
     expect_comes_true(job, order.lumps, lump)
-    while job.position < lump.middle - 9 { job.tick(plays.is_held(play, job.position)) }
+    while job.position < lump.middle - 9 { job.tick(plays.is_held(beats, job.position)) }
     expect_comes_true(job, order.lumps, lump)
-    job.tick(plays.is_held(play, job.position))
+    job.tick(plays.is_held(beats, job.position))
   }
 
   expect Forecast(job, order.lumps).landing is none
@@ -114,14 +115,14 @@ test "Frank's second pillow is over his first, from letting go at 170 until it c
   expect forecast_after(228, i => i < 170).landing is none
 }
 
-fn verdict_at(order: orders.Order, moment: Int, held: Int) -> Text? {
-  Forecast(plays.recorded(order, i => i < held).at(moment).job, order.lumps).landing?.verdict()
+fn verdict_at(order: orders.Order, whole: Play, moment: Int) -> Text? {
+  Forecast(whole.at(moment).job, order.lumps).landing?.verdict()
 }
 
 test "a lump lands clear, on another, or over one that may be two turns down" {
-  expect verdict_at(frank, 200, 1) == "pillow will land clear"
-  expect verdict_at(marmalade, 244, 999) == "springs will land on springs!"
-  expect verdict_at(gloria, 189, 999) == "springs will land over pillow"
+  expect verdict_at(frank, plays.held_until(frank, 1), 200) == "pillow will land clear"
+  expect verdict_at(marmalade, plays.held(marmalade), 244) == "springs will land on springs!"
+  expect verdict_at(gloria, plays.held(gloria), 189) == "springs will land over pillow"
 }
 
 // The lumps whose middle two thirds are under a lump's middle in a finished roll, outermost first.
@@ -148,7 +149,7 @@ test "whenever a player lets go, the words say what really ends up under the nex
   order = plays.either_way[number % 12]
   let_go_at = Int(moment) % order.length
   whole =
-    plays.recorded(order, now => now < let_go_at and (beats.get(now / 16) else (now % 50 < 30)))
+    plays.by_steps(order, now => now < let_go_at and (beats.get(now / 16) else (now % 50 < 30)))
   landing = Forecast(whole.at(let_go_at).job, order.lumps).landing else return
   name = landing.lump.stuffing.name
   expect match lumps_under(landing.lump, whole.job.roll.strips, order.lumps).first()?.stuffing {

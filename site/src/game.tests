@@ -56,7 +56,7 @@ test "Marmalade's mattress is judged by her box and her length, and saved under 
   set_time_limit(240s)
   tab = open_game()
   tab.store(:local, "bests", as_saved([("dachshund", 1, 90, 200)]))
-  play_to_review(tab, marmalade, "#".repeat(200))
+  play_to_review(tab, marmalade, plays.held_throughout)
   expect verdict(tab)
     == "Marmalade says 1 of 5 stars: Nearly the right box. Was it run over on the way?"
   expect findings(tab)

@@ -77,11 +77,11 @@ test "however it's played, the roll is the whole mattress in order, stacked on i
 // The generated mattresses above are all shorter than the real ones.
 test "every order's roll is the whole mattress, and holds all the foam that went onto it" {
   order = orders.book[each(0..orders.book.size)]
-  play = each("", "#".repeat(200), plays.five_star_for(order))
+  beats = each(plays.left_alone, plays.held_throughout, plays.five_star_for(order))
   var job = Job(order.sections()), fed_area = 0.0, wound_area = 0.0
   while not job.is_finished() {
     laid = job.roll.strips.size
-    job.tick(plays.is_held(play, job.position))
+    job.tick(plays.is_held(beats, job.position))
     if job.roll.section_count == 0 { continue }
 
     // A section is a centimeter long, and a quarter longer if it's squeezed to nothing.

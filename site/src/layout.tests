@@ -109,7 +109,7 @@ test "at every size, the help opens with its title and its button in view" {
 // Ember's has the largest roll.
 fn awkward_play(order: Order) -> Play {
   beats = if order.customer == :python { "###.####.##.##.#.#.#.#####.#.####.#######." } else { "#" }
-  plays.recorded(order, moment => beats.bytes.get(moment / 12) == '#')
+  plays.by_steps(order, moment => beats.bytes.get(moment / 12) == '#')
 }
 
 fn distance(box: BoundingBox, point: Point) -> F64 {
@@ -168,7 +168,7 @@ test "at every size, the new ticket, a replay and practice fit, and leave the ma
 
 test "on a touch screen, Princess Ember's ticket that offers a replay leaves the roller in view" {
   tab = open_game(has_touch: true)
-  player.save_best(tab, ember.turned(), plays.recorded(ember.turned(), _ => true))
+  player.save_best(tab, ember.turned(), plays.held(ember.turned()))
   expect tab.is_visible("Replay my best")
   spoiled = [(390, 750), (360, 720)].filter(((width, height)) => {
     tab.resize(width, height)
@@ -196,9 +196,7 @@ test "at every size, every ticket fits when it's turned around, and leaves the o
   tab = open_game(has_touch: each(false, true))
   var spoiled = List<(Text, Int, Int)>()
   for usual in orders.book {
-    if has_replay {
-      player.save_best(tab, usual, plays.recorded(usual, _ => true))
-    }
+    if has_replay { player.save_best(tab, usual, plays.held(usual)) }
 
     tab.click(usual.name)
 
@@ -240,7 +238,7 @@ test "at every size and all through every order, Paused is off the bars, the rol
   tab = open_game(has_touch: each(false, true))
 
   // A turned practice has both of the other marks, which have to keep clear too.
-  player.save_best(tab, frank.turned(), plays.recorded(frank.turned(), _ => true))
+  player.save_best(tab, frank.turned(), plays.held(frank.turned()))
   tab.click("Replay my best")
   tab.click("Take over")
   expect text(tab, ".notice, .marks > *") == "Paused|Practice|Turned around"
@@ -253,7 +251,7 @@ test "at every size and all through every order, Paused is off the bars, the rol
 
   var covered = Set<(Int, Int)>()
   for order in plays.either_way {
-    for beats in ["", "#".repeat(200), plays.five_star_for(order), worst_pile] {
+    for beats in [plays.left_alone, plays.held_throughout, plays.five_star_for(order), worst_pile] {
       var job = Job(order.sections())
       forecast = Forecast(job, order.lumps)
       while not job.is_finished() {

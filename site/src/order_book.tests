@@ -73,7 +73,7 @@ test "one damaged score doesn't cost the player another" {
   tab = open_game()
   tab.store(:local, "bests", `{"scores":{` + cat + `,"python":{"stars":9}}}`)
   tab.reload()
-  _ = player.lean_through(tab, frank)
+  _ = player.choose_and_hold(tab, frank)
   expect tab.stored(:local, "bests")
     == `{"scores":{` + cat + `,"dachshund":{"stars":1,"box_width":58,"dent_count":97}}}`
 }
@@ -110,7 +110,7 @@ test "a first score is saved at once, but its star waits for the review" {
   set_time_limit(240s)
   tab = open_game()
   tab.store(:local, "bests", `{"scores":{"cat":{"stars":3,"box_width":74,"dent_count":0}}}`)
-  _ = player.lean_through(tab, gloria)
+  _ = player.choose_and_hold(tab, gloria)
   expect row_stars(tab) == [0, 3, 0, 0, 0, 0]
 
   // A second tab loads what a reload would.
@@ -135,7 +135,7 @@ test "an old score counts without a replay, until a real play ties it" {
   expect text(tab, ".best") == "Your best: 1 star, for a 68 cm box with 145 cm dented."
   expect not tab.is_visible("Replay my best")
 
-  player.review_held_play(tab)
+  player.review_held(tab, marmalade)
   expect tab.count(css(".new-best")) == 0
   tab.click("Try again")
   expect tab.is_visible("Replay my best")
@@ -151,7 +151,7 @@ test "a tie leaves the replay that another tab saved, though this one never hear
   theirs = `{"presses":{"cat":"` + "#".repeat(400) + ".".repeat(14) + `"}}`
   tab.store(:local, "bests", `{"scores":{` + held_score + "}}", is_heard: false)
   tab.store(:local, "recordings", theirs, is_heard: false)
-  player.review_held_play(tab)
+  player.review_held(tab, marmalade)
   expect tab.stored(:local, "recordings") == theirs and tab.count(css(".new-best")) == 0
   tab.click("Try again")
   expect tab.is_visible("Replay my best")
@@ -200,7 +200,7 @@ test "a best that was fed turned around is replayed that way" {
   set_time_limit(120s)
   tab = open_game()
   turned = marmalade.turned()
-  player.save_best(tab, turned, plays.recorded(turned, _ => true))
+  player.save_best(tab, turned, plays.held(turned))
   ticket = tab.screen()
   tab.click("Replay my best")
   tab.press("end")

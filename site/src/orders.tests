@@ -2,8 +2,8 @@ import ./customers { marmalade, monty }
 import ./delivery { Delivery }
 import ./plays
 
-fn stars(order: Order, play: Str) -> Int {
-  sent = Delivery(plays.played(order, play))
+fn stars(order: Order, beats: Str) -> Int {
+  sent = Delivery(plays.by_beats(order, beats).job)
   delivery.review(sent.box_width, order.box_width, sent.dent_count).stars
 }
 
@@ -11,10 +11,10 @@ test "every order can get five stars either way" {
   for order in plays.either_way { expect stars(order, plays.five_star_for(order)) == 5 }
 }
 
-test "no order is won either way by leaving the button alone, or by leaning on it" {
+test "no order is won either way by leaving the button alone, or by holding it throughout" {
   for order in plays.either_way {
-    expect stars(order, "") <= 2
-    expect stars(order, "#".repeat(200)) <= 2
+    expect stars(order, plays.left_alone) <= 2
+    expect stars(order, plays.held_throughout) <= 2
   }
 }
 
@@ -49,9 +49,9 @@ test "every mattress is plain foam from end to end, apart from its tapers and it
 }
 
 // A play's stars, box and dents.
-fn outcome(order: Order, play: Str) -> (Int, Int, Int) {
-  sent = Delivery(plays.played(order, play))
-  (stars(order, play), sent.box_width, sent.dent_count)
+fn outcome(order: Order, beats: Str) -> (Int, Int, Int) {
+  sent = Delivery(plays.by_beats(order, beats).job)
+  (stars(order, beats), sent.box_width, sent.dent_count)
 }
 
 test "turned around, each lump is as far from the leading end as it was from the other" {
@@ -74,19 +74,19 @@ test "turning keeps every section of every lump, and the wedge still leads" {
 
 test "turned around, the held plays get one star, and the best ones five with no dents" {
   turned = book.map(order => order.turned())
-  expect turned.map(order => outcome(order, "#".repeat(200)))
+  expect turned.map(order => outcome(order, plays.held_throughout))
     == [(1, 62, 121), (1, 74, 111), (1, 72, 160), (1, 74, 166), (1, 84, 134), (1, 96, 132)]
   expect turned.map(order => outcome(order, plays.five_star_for(order)))
     == [(5, 48, 0), (5, 54, 0), (5, 52, 0), (5, 66, 0), (5, 68, 0), (5, 78, 0)]
 }
 
-// These are from the game as it was before turning: left alone, held, and played for five stars.
-// The last number adds up every strip's outer radius, so that the smallest change to a roll shows.
-test "fed the usual way, every order makes the rolls that it always did" {
+// Each row has an order left alone, held throughout, and played for five stars. The last number
+// adds up every strip's outer radius, so that the smallest change to a roll shows.
+test "fed the usual way, every order makes exactly these rolls" {
   rolls = book.map(order => {
-    ["", "#".repeat(200), plays.five_star_for(order)].map(play => {
-      strips = plays.played(order, play).roll.strips
-      (outcome(order, play), strips.sum(strip => strip.outer()))
+    [plays.left_alone, plays.held_throughout, plays.five_star_for(order)].map(beats => {
+      strips = plays.by_beats(order, beats).job.roll.strips
+      (outcome(order, beats), strips.sum(strip => strip.outer()))
     })
   })
 

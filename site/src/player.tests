@@ -3,7 +3,6 @@ import json
 import test_tabs { BrowserTab, becomes_true, css, open_blank_tab, wait }
 import ./bests { Bests, Score }
 import ./boxes
-import ./customers { marmalade }
 import ./job { Job }
 import ./orders { Order }
 import ./play { Play }
@@ -86,20 +85,20 @@ pub fn wind_order(tab: BrowserTab, order: Order, beats: Str, look: fn(Job)) {
   if is_down { tab.key_up("space") }
 }
 
-// Chooses an order, and holds the button down until the roll is finished. That needs few frames.
-pub fn lean_through(tab: BrowserTab, order: Order) -> Job {
+pub fn choose_and_hold(tab: BrowserTab, order: Order) -> Job {
   choose(tab, order)
-  lean_on(tab, order)
+  hold_to_end(tab, order)
 }
 
-// The same, for an order whose ticket is already open.
-pub fn lean_on(tab: BrowserTab, order: Order) -> Job {
+// Holds the button from an order's first moment until its roll is finished, which needs few frames.
+// Returns the job that the rules alone make of that.
+pub fn hold_to_end(tab: BrowserTab, order: Order) -> Job {
   tab.set_frame_rate(10)
   tab.key_down("space")
   wait(1s * order.length / order.sections_per_second)
   expect becomes_true(3s, () => tab.is_visible("Skip"))
   tab.key_up("space")
-  plays.played(order, "#".repeat(200))
+  plays.held(order).job
 }
 
 pub fn text(tab: BrowserTab, selector: Str) -> Text { tab.texts(css(selector)).join("|") }
@@ -117,9 +116,9 @@ pub const window_sizes: List<(Int, Int)> = [
   (1179, 540), (1180, 540), (1280, 800),
 ]
 
-// The held play is Marmalade's order, with the button held from start to finish.
-pub fn review_held_play(tab: BrowserTab) {
-  _ = lean_through(tab, marmalade)
+// Chooses an order, holds the button throughout, and skips to the review.
+pub fn review_held(tab: BrowserTab, order: Order) {
+  _ = choose_and_hold(tab, order)
   tab.click("Skip")
 }
 

@@ -4,9 +4,6 @@ import ./plays
 const held_score = Score { stars: 1, box_width: 68, dent_count: 145 }
 const gentle_score = Score { stars: 3, box_width: 74, dent_count: 0 }
 
-// The button makes no difference once the tail has passed the roller, so these all tie.
-fn held_until(moment: Int) -> Play { plays.recorded(marmalade, now => now < moment) }
-
 fn with_cat(presses: Str) -> Recordings {
   Recordings { presses: Map.of([presses], it => (Text("cat"), Text(it))) }
 }
@@ -14,7 +11,7 @@ fn with_cat(presses: Str) -> Recordings {
 test "presses are only offered for the very score that they make" {
   saved = with_cat("#".repeat(414))
   expect saved.play_for(marmalade, held_score)
-    == Recorded { order: marmalade, whole: held_until(414) }
+    == Recorded { order: marmalade, whole: plays.held(marmalade) }
   for other in [
     gentle_score,
     Score { ..held_score, stars: 2 },
@@ -33,7 +30,9 @@ test "damaged presses aren't offered, even where the damage couldn't change the 
 }
 
 test "a first score and a better one keep their presses, and a tie only fills a gap" {
-  (held, tie, gentle) = (held_until(414), held_until(400), held_until(19))
+  // The button makes no difference once the tail has passed the roller, so these two tie.
+  (held, tie) = (plays.held(marmalade), plays.held_until(marmalade, 400))
+  gentle = plays.held_until(marmalade, 19)
   (before, earlier, finished, kept): (Text, Score?, Play, Text) = each(
     ("", none, held, written(marmalade, held)),
     (written(marmalade, tie), none, held, written(marmalade, held)),
@@ -65,7 +64,8 @@ test "presses are only offered the way that they were fed" {
 test "a tie that was fed the other way only fills a gap" {
   first = each(frank, frank.turned())
   second = first.turned()
-  (earlier, tie) = (plays.recorded(first, _ => false), plays.recorded(second, _ => false))
+  (earlier, tie) =
+    (plays.by_beats(first, plays.left_alone), plays.by_beats(second, plays.left_alone))
   best = Score(first, earlier.job)
   expect Score(second, tie.job) == best
 
@@ -80,7 +80,7 @@ test "any play reads back from what's saved, press for press and lying as it was
   presses: List<Bool>,
 ) {
   order = plays.either_way[number % 12]
-  finished = plays.recorded(order, moment => presses.get(moment % 37) else (moment % 5 < 3))
+  finished = plays.by_steps(order, moment => presses.get(moment % 37) else (moment % 5 < 3))
   var saved = Recordings {}
   saved.record(order, finished, none)
   loaded = from_saved(json.encode(saved)) else panic("it can't be read")

@@ -1,14 +1,14 @@
 import ./customers { frank, gloria, marmalade }
 import ./plays
 
-fn held(order: Order) -> Replay { Replay(order, plays.recorded(order, _ => true)) }
+fn held(order: Order) -> Replay { Replay(order, plays.held(order)) }
 
 fn findings(found: Replay) -> (Int?, Int?, List<Text>) {
   lumps = found.piled.map(lump => "{lump.stuffing.name} {lump.middle}")
   (found.first_dent, found.first_too_wide, lumps)
 }
 
-test "the held play has two sets of springs on its highest side" {
+test "Marmalade's held play has two sets of springs on its highest side" {
   found = held(marmalade)
   expect findings(found) == (20, 304, ["springs 178", "springs 268"])
   expect [20, 304, 178, 268].map(moment_before) == [0, 244, 118, 208]
@@ -20,14 +20,13 @@ test "Frank's order, held throughout, has no lumps on its highest side" {
 }
 
 test "Gloria's order, pressed for its first step alone, has no dent" {
-  expect findings(Replay(gloria, plays.recorded(gloria, moment => moment == 0)))
+  expect findings(Replay(gloria, plays.held_until(gloria, 1)))
     == (none, 328, ["springs 205", "pillow 396"])
 }
 
 test "a five-star play has no dent and is never too wide, even in a box that's just as ordered" {
   order = plays.either_way[each(0..plays.either_way.size)]
-  beats = plays.five_star_for(order)
-  found = Replay(order, plays.recorded(order, moment => plays.is_held(beats, moment)))
+  found = Replay(order, plays.by_beats(order, plays.five_star_for(order)))
   expect (found.first_dent, found.first_too_wide) == (none, none)
 }
 
@@ -36,7 +35,7 @@ test "the findings agree with the figures at each moment, and with a walk out to
   beats: List<Bool>,
 ) {
   order = plays.either_way[number % 12]
-  whole = plays.recorded(order, moment => beats.get(moment / 16) else (moment % 50 < 30))
+  whole = plays.by_steps(order, moment => beats.get(moment / 16) else (moment % 50 < 30))
   var job = Job(order.sections()), dent: Int? = none, too_wide: Int? = none
   for is_held in whole.presses {
     job.tick(is_held)

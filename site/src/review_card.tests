@@ -9,9 +9,9 @@ const one_star = `{"scores":{"dachshund":{"stars":1,"box_width":90,"dent_count":
 const four_stars = `{"scores":{"dachshund":{"stars":4,"box_width":60,"dent_count":0}}}`
 
 // Plays the first order, and waits until its last section is on the spindle.
-fn wind(tab: BrowserTab, play: Str) {
-  player.play(tab, play)
-  wait_ticks(320 + 36 - play.size * plays.sections_per_beat)
+fn wind(tab: BrowserTab, beats: Str) {
+  player.play(tab, beats)
+  wait_ticks(320 + 36 - beats.size * plays.sections_per_beat)
 }
 
 // The color at the middle of the bed's frame, under a section of the first order. The room is 640
@@ -24,12 +24,12 @@ fn frame_under(tab: BrowserTab, section: Int) -> TestColor {
 
 test "a well packed mattress is boxed, opened and given five stars" {
   set_time_limit(180s)
-  play = plays.five_star_for(frank)
-  expect Delivery(plays.played(frank, play)).box_width == 50
+  beats = plays.five_star_for(frank)
+  expect Delivery(plays.by_beats(frank, beats).job).box_width == 50
 
   tab = open_game()
   tab.store(:local, "bests", four_stars)
-  wind(tab, play)
+  wind(tab, beats)
   expect tab.name_of(css("canvas")) == "The roll goes into a 50 cm cake box"
   expect tab.count(css(".order-book .earned")) == 4
 
@@ -59,12 +59,12 @@ test "a careless one loses stars, and the bed shows just where it was dented" {
   set_time_limit(180s)
 
   // The second press lasts 40 ticks from section 40, and so dents sections 72 to 79.
-  play = "#" + ".".repeat(9) + "#".repeat(10)
-  expect Delivery(plays.played(frank, play)).box_width == 68
+  beats = "#" + ".".repeat(9) + "#".repeat(10)
+  expect Delivery(plays.by_beats(frank, beats).job).box_width == 68
 
   tab = open_game()
   tab.store(:local, "bests", four_stars)
-  wind(tab, play)
+  wind(tab, beats)
   tab.click("Skip")
   wait(200ms)
   expect tab.name_of(css(".review .stars")) == "2 of 5 stars"
@@ -99,8 +99,7 @@ fn claims_new_best(seen: Str?, saved: Str?) -> Bool {
   tab = open_game()
   tab.store(:local, "bests", seen)
   tab.store(:local, "bests", saved, is_heard: false)
-  _ = player.lean_through(tab, frank)
-  tab.click("Skip")
+  player.review_held(tab, frank)
   expect text(tab, ".review b") == "58 cm hatbox|69% sprang back"
   tab.count(css(".new-best")) == 1
 }
@@ -125,8 +124,7 @@ test "a new best is one that beats what was saved, whatever the page had seen" {
 test "a review that takes five stars says that one is the least" {
   set_time_limit(240s)
   tab = open_game()
-  _ = player.lean_through(tab, gloria)
-  tab.click("Skip")
+  player.review_held(tab, gloria)
   expect text(tab, ".review dt") == "The box: −2 stars|The mattress: −3 stars"
   expect text(tab, ".review b") == "78 cm drum case|77% sprang back"
   expect text(tab, ".review dd small") == "10 cm bigger than ordered|108 cm stayed dented"

@@ -17,11 +17,11 @@ fn marks(tab: BrowserTab, lane: Str) -> List<(Int, Int)> {
   })
 }
 
-test "the held play's replay shows each moment, and goes back to the same review" {
+test "the replay of Marmalade's held play shows each moment, and goes back to the same review" {
   set_time_limit(240s)
   tab = open_game()
   tab.store(:local, "bests", `{"scores":{"cat":{"stars":1,"box_width":90,"dent_count":200}}}`)
-  player.review_held_play(tab)
+  player.review_held(tab, marmalade)
   (review, saved) = (tab.screen(), tab.stored(:local, "bests"))
   expect tab.is_visible("New best")
 
@@ -64,7 +64,7 @@ test "the held play's replay shows each moment, and goes back to the same review
 test "a replay runs at the belt's speed until it's stopped or ends, and can't be squeezed" {
   set_time_limit(240s)
   tab = open_game()
-  player.review_held_play(tab)
+  player.review_held(tab, marmalade)
   tab.click("Replay")
 
   // Marmalade's belt takes 17 steps a second.
@@ -124,8 +124,7 @@ fn picture(tab: BrowserTab) -> List<TestColor> {
 
 test "a moment is drawn the same whether it was jumped to, stepped back to or run to" {
   set_time_limit(240s)
-  beats = plays.five_star_for(marmalade)
-  whole = plays.recorded(marmalade, now => plays.is_held(beats, now))
+  whole = plays.by_beats(marmalade, plays.five_star_for(marmalade))
   tab = open_game()
   player.save_best(tab, marmalade, whole)
   tab.click("Replay my best")
@@ -153,7 +152,7 @@ test "a moment is drawn the same whether it was jumped to, stepped back to or ru
 test "pressing things at random in a replay never breaks the page" {
   set_time_limit(240s)
   tab = open_game()
-  player.save_best(tab, frank, plays.recorded(frank, _ => true))
+  player.save_best(tab, frank, plays.held(frank))
   tab.click("Replay my best")
   tab.run_random_steps(40)
 }

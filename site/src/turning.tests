@@ -20,7 +20,7 @@ fn review(tab: BrowserTab) -> Text {
 }
 
 fn held(tab: BrowserTab, order: Order) -> Text {
-  _ = player.lean_on(tab, order)
+  _ = player.hold_to_end(tab, order)
   review(tab)
 }
 
@@ -38,7 +38,7 @@ test "turning marks the play from its ticket through its review, and doesn't sta
   tab.press("enter")
   expect not is_marked(tab) and tab.is_visible("Hold to start")
   tab.press("enter")
-  _ = player.lean_on(tab, marmalade)
+  _ = player.hold_to_end(tab, marmalade)
   expect is_marked(tab)
   wait(5s)
   tab.press("t")
@@ -135,7 +135,7 @@ test "a best's replay and its practice lie as it was played, and the ticket stay
   )
 
   tab = open_game()
-  player.save_best(tab, best, plays.recorded(best, _ => true))
+  player.save_best(tab, best, plays.held(best))
   player.choose(tab, on_ticket)
   (ticket, saved) = (tab.screen(), player.all_saved(tab))
   for way_out in ["Back", "Start over"] {

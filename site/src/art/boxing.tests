@@ -60,7 +60,7 @@ test "the roll is drawn inside its box and to the same scale, and the lid covers
   set_time_limit(240s)
   (order, radius) = each((monty, 350.0), (ember, 470.0))
   tab = player.open_game()
-  wound = player.lean_through(tab, order).roll
+  wound = player.choose_and_hold(tab, order).roll
   wait(1.8s)
   for (width, height) in [(390, 800), (1280, 800)] {
     tab.resize(width, height, pixel_ratio: 2.0)

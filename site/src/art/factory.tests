@@ -156,7 +156,7 @@ test "at every size and all through every order, the roll is below the overview 
   })
 
   for order in plays.either_way {
-    for beats in ["", "#".repeat(200), plays.five_star_for(order)] {
+    for beats in [plays.left_alone, plays.held_throughout, plays.five_star_for(order)] {
       expect_stays_in_view(order, beats, pictures)
     }
   }
@@ -211,10 +211,10 @@ fn is_line_drawn(tab: BrowserTab, job: Job) -> Bool {
 test "a replay's last moment has a line to the highest point, however it's reached" with test_tabs {
   set_time_limit(240s)
   tab = player.open_game()
-  player.review_held_play(tab)
+  player.review_held(tab, marmalade)
   tab.click("Replay")
   tab.resize(1280, 800)
-  whole = plays.recorded(marmalade, _ => true)
+  whole = plays.held(marmalade)
   tab.press("end")
   expect is_line_drawn(tab, whole.job)
   tab.press("left")
@@ -311,14 +311,13 @@ fn guides_at(
 
 test "the tag and the pin are green, yellow or red, as their words say" with test_tabs {
   set_time_limit(120s)
-  (order, held, moment, words, color) = each(
-    (frank, 1, 200, "pillow will land clear", green),
-    (frank, 170, 170, "pillow will land over pillow", yellow),
-    (frank, 170, 227, "pillow will land over pillow", yellow),
-    (gloria, 999, 189, "springs will land over pillow", yellow),
-    (marmalade, 999, 244, "springs will land on springs!", warning),
+  (order, whole, moment, words, color) = each(
+    (frank, plays.held_until(frank, 1), 200, "pillow will land clear", green),
+    (frank, plays.held_until(frank, 170), 170, "pillow will land over pillow", yellow),
+    (frank, plays.held_until(frank, 170), 227, "pillow will land over pillow", yellow),
+    (gloria, plays.held(gloria), 189, "springs will land over pillow", yellow),
+    (marmalade, plays.held(marmalade), 244, "springs will land on springs!", warning),
   )
-  whole = plays.recorded(order, now => now < held)
   tab = player.open_game()
   player.save_best(tab, order, whole)
   tab.click("Replay my best")

@@ -4,7 +4,7 @@ import ../plays
 fn distance(a: Point, b: Point) -> F64 { (a.x - b.x).hypot(a.y - b.y) }
 
 test "the drawn roll is the real one, and each turn touches the one beneath" {
-  job = plays.played(gloria, plays.five_star_for(gloria))
+  job = plays.by_beats(gloria, plays.five_star_for(gloria)).job
   pose = Pose(job)
   drawn = slices(job, pose, -800.0)
   expect drawn.size == job.roll.strips.size

@@ -4,7 +4,7 @@ import ../player
 import ../plays
 
 test "on the bed, a section swells from packed to its full height, unless it was dented" {
-  job = plays.played(frank, ".".repeat(10) + "#".repeat(10))
+  job = plays.by_beats(frank, ".".repeat(10) + "#".repeat(10)).job
   delivery = Delivery(job)
   heights = [landed, duration].map(seconds => {
     scene = Scene { order: frank, job, delivery, mood: :asleep, seconds }
@@ -22,7 +22,7 @@ test "the bed shows all of Monty's mattress at the height that it kept, and mark
     with test_tabs {
   set_time_limit(240s)
   tab = player.open_game()
-  job = player.lean_through(tab, monty)
+  job = player.choose_and_hold(tab, monty)
   heights = Delivery(job).heights
   tab.click("Skip")
   tab.resize(1280, 800, pixel_ratio: 2.0)
@@ -51,12 +51,12 @@ test "the bed shows all of Monty's mattress at the height that it kept, and mark
   }
 }
 
-// Leans through an order to its review. That's a new best, which makes the card as tall as it gets.
+// Holds an order through to its review. That's a new best, which makes the card as tall as it gets.
 fn open_review(order: Order, has_touch: Bool = false) -> (BrowserTab, Job) {
   tab = player.open_game(has_touch: has_touch)
   worst = `{"stars":1,"box_width":200,"dent_count":300}`
   tab.store(:local, "bests", `{"scores":{"` + order.customer.name + `":` + worst + "}}")
-  job = player.lean_through(tab, order)
+  job = player.choose_and_hold(tab, order)
   tab.click("Skip")
   wait(500ms)
   expect tab.is_visible("New best")
@@ -88,10 +88,10 @@ test "on the smallest touch screen, the review of a turned practice leaves the m
   order = ember.turned()
   tab = player.open_game(has_touch: true)
   tab.resize(320, 480)
-  player.save_best(tab, order, plays.recorded(order, _ => true))
+  player.save_best(tab, order, plays.held(order))
   tab.click("Replay my best")
   tab.click("Take over")
-  job = player.lean_on(tab, order)
+  job = player.hold_to_end(tab, order)
   tab.click("Skip")
   wait(500ms)
   expect tab.has_text(css(".review b"), "96 cm") and tab.is_visible("132 cm stayed dented")
@@ -112,7 +112,7 @@ test "at every size, a practice review that explains its one star leaves the mat
   order = each(frank, ember, frank.turned(), ember.turned())
 
   // This loses five or six stars, either way.
-  whole = plays.recorded(order, moment => moment < 150)
+  whole = plays.held_until(order, 150)
   tab = player.open_game(has_touch: each(false, true))
   player.save_best(tab, order, whole)
   tab.click("Replay my best")
