@@ -1,7 +1,7 @@
 // Taking over from a replay, and the practice that follows.
 import test_tabs { BrowserTab, becomes_true, css, wait }
 import ./customers { frank, marmalade }
-import ./player { heat, open_game, text }
+import ./player { ShownReview, heat, open_game, text }
 
 with test_tabs
 
@@ -19,14 +19,11 @@ fn paused_at(tab: BrowserTab) -> Text {
   "{text(tab, "#box, #dents")}|{heat(tab)}"
 }
 
-// Waits for the roll to be finished, and returns the practice review's stars, box and dents.
-fn practice_review(tab: BrowserTab) -> Text {
+// Waits for the roll to be finished, sees that it's still marked as it's boxed, and skips on.
+fn finish_practice(tab: BrowserTab) -> ShownReview {
   expect becomes_true(30s, () => tab.is_visible("Skip"))
   expect tab.is_visible("Practice")
-  tab.click("Skip")
-  expect text(tab, ".review :is(.practice, .new-best)") == "Practice"
-  stars = tab.name_of(css(".review .stars"))
-  "{stars}|{tab.texts(css(".review b"))[0]}|{tab.texts(css(".review small"))[1]}"
+  player.skip_to_review(tab)
 }
 
 test "practice carries on from the moment that was taken over, and Try again returns there" {
@@ -46,7 +43,7 @@ test "practice carries on from the moment that was taken over, and Try again ret
   expect taken.starts_with("40 cm|66 cm|") and 740 <= heat(tab) <= 760
 
   tab.press("p")
-  expect practice_review(tab) == "1 of 5 stars|74 cm drum case|67 cm stayed dented"
+  expect finish_practice(tab).summary() == "Practice: 1 star, 74 cm drum case, 67 cm stayed dented"
   tab.click("Replay")
   expect player.findings(tab).ends_with("|springs at 88 cm|springs at 268 cm")
   tab.click("Back")
@@ -54,7 +51,7 @@ test "practice carries on from the moment that was taken over, and Try again ret
   expect paused_at(tab) == taken
 
   tab.key_down("space")
-  expect practice_review(tab) == "1 of 5 stars|68 cm drum case|145 cm stayed dented"
+  expect finish_practice(tab).summary() == "Practice: 1 star, 68 cm drum case, 145 cm stayed dented"
 }
 
 test "a better score in practice isn't saved, and starting over returns to the latest takeover" {
@@ -66,7 +63,7 @@ test "a better score in practice isn't saved, and starting over returns to the l
   saved = player.all_saved(tab)
   take_over_at(tab, 19)
   tab.press("p")
-  expect practice_review(tab) == "3 of 5 stars|74 cm drum case|Not one dent"
+  expect finish_practice(tab).summary() == "Practice: 3 stars, 74 cm drum case, Not one dent"
   expect tab.count(css("[aria-label=Marmalade] .earned")) == 1
 
   // The practice's replay has the 19 presses that were kept, and none after them.
@@ -107,7 +104,7 @@ test "a play that's taken over from its very start is still practice" {
   take_over_at(tab, 0)
   expect paused_at(tab) == "12 cm|0 cm|0" and tab.count(css(".ticket")) == 0
   tab.key_down("space")
-  expect practice_review(tab) == "1 of 5 stars|58 cm hatbox|97 cm stayed dented"
+  expect finish_practice(tab).summary() == "Practice: 1 star, 58 cm hatbox, 97 cm stayed dented"
   expect player.all_saved(tab) == saved and tab.count(css(".order-book .earned")) == 0
 
   tab.click("Next: Marmalade")

@@ -3,7 +3,7 @@ import json
 import test_tabs { BrowserTab, css }
 import ./customers { clive, ember, gloria, marmalade, monty }
 import ./job { Job }
-import ./player { heat, open_game, text }
+import ./player { ShownReview, heat, open_game, text }
 import ./plays
 
 with test_tabs
@@ -28,16 +28,11 @@ fn expect_page_shows(tab: BrowserTab, order: Order, expected: Job) {
 }
 
 // Plays an order, checking the page after every beat, and skips to the review.
-fn play_to_review(tab: BrowserTab, wanted: Order, beats: Str) {
+fn play_to_review(tab: BrowserTab, wanted: Order, beats: Str) -> ShownReview {
   player.wind_order(tab, wanted, beats, expected => expect_page_shows(tab, wanted, expected))
   tab.click("Skip")
+  player.read_review(tab)
 }
-
-fn verdict(tab: BrowserTab) -> Text {
-  "{text(tab, ".review h2")} {tab.name_of(css(".review .stars"))}: {text(tab, ".review q")}"
-}
-
-fn findings(tab: BrowserTab) -> Text { text(tab, ".review :is(dt, dd b, dd small)") }
 
 // Each score is a customer, the stars, the box's width and the dent count.
 fn as_saved(scores: [(Str, Int, Int, Int)]) -> Text {
@@ -56,18 +51,17 @@ test "Marmalade's mattress is judged by her box and her length, and saved under 
   set_time_limit(240s)
   tab = open_game()
   tab.store(:local, "bests", as_saved([("dachshund", 1, 90, 200)]))
-  play_to_review(tab, marmalade, plays.held_throughout)
-  expect verdict(tab)
-    == "Marmalade says 1 of 5 stars: Nearly the right box. Was it run over on the way?"
-  expect findings(tab)
-    == "The box: −1 star|68 cm drum case|6 cm bigger than ordered|"
-      + "The mattress: −3 stars|61% sprang back|145 cm stayed dented"
+  shown = play_to_review(tab, marmalade, plays.held_throughout)
+  expect (shown.heading, shown.stars) == ("Marmalade says", 1)
+  expect shown.remark == "Nearly the right box. Was it run over on the way?"
+  expect shown.box == ["The box: −1 star", "68 cm drum case", "6 cm bigger than ordered"]
+  expect shown.mattress == ["The mattress: −3 stars", "61% sprang back", "145 cm stayed dented"]
 
   // It took four stars, so the one that's left needs no explaining.
-  expect tab.count(css(".least")) == 0
+  expect not shown.says_least
 
   // It's better than Frank's score, but it's her first.
-  expect tab.count(css(".new-best")) == 0 and tab.is_focused("Try again")
+  expect shown.marks == "" and tab.is_focused("Try again")
   expect tab.stored(:local, "bests") == as_saved([("dachshund", 1, 90, 200), ("cat", 1, 68, 145)])
 }
 
@@ -75,12 +69,12 @@ test "Monty's new best replaces his own score, and leads on to Gloria" {
   set_time_limit(240s)
   tab = open_game()
   tab.store(:local, "bests", as_saved([("dachshund", 5, 50, 0), ("python", 5, 60, 0)]))
-  play_to_review(tab, monty, plays.five_star_for(monty))
-  expect verdict(tab)
-    == "Monty says 5 of 5 stars: Sssuperb. I couldn't have squeezed it better myself."
-  expect findings(tab)
-    == "The box|58 cm hatbox|4 cm smaller than ordered|The mattress|100% sprang back|Not one dent"
-  expect tab.count(css(".new-best")) == 1
+  shown = play_to_review(tab, monty, plays.five_star_for(monty))
+  expect (shown.heading, shown.stars) == ("Monty says", 5)
+  expect shown.remark == "Sssuperb. I couldn't have squeezed it better myself."
+  expect shown.box == ["The box", "58 cm hatbox", "4 cm smaller than ordered"]
+  expect shown.mattress == ["The mattress", "100% sprang back", "Not one dent"]
+  expect shown.marks == "New best"
   expect tab.stored(:local, "bests") == as_saved([("dachshund", 5, 50, 0), ("python", 5, 58, 0)])
 
   // Its presses are saved with it, step for step.
@@ -98,11 +92,11 @@ test "Gloria's box is just as ordered, and her score doesn't erase one from anot
 
   // This tab never hears of the other's score.
   tab.store(:local, "bests", as_saved([("cat", 3, 70, 0)]), is_heard: false)
-  play_to_review(tab, gloria, plays.five_star_for(gloria))
-  expect verdict(tab)
-    == "Gloria says 5 of 5 stars: Head and shoulders above the rest, and I should know."
-  expect findings(tab)
-    == "The box|68 cm drum case|Just as ordered|The mattress|100% sprang back|Not one dent"
+  shown = play_to_review(tab, gloria, plays.five_star_for(gloria))
+  expect (shown.heading, shown.stars) == ("Gloria says", 5)
+  expect shown.remark == "Head and shoulders above the rest, and I should know."
+  expect shown.box == ["The box", "68 cm drum case", "Just as ordered"]
+  expect shown.mattress == ["The mattress", "100% sprang back", "Not one dent"]
   expect tab.stored(:local, "bests") == as_saved([("cat", 3, 70, 0), ("giraffe", 5, 68, 0)])
 }
 
@@ -110,11 +104,11 @@ test "one slip costs Clive a star, which is still enough to move on" {
   set_time_limit(240s)
   tab = open_game()
   best = plays.five_star_for(clive)
-  play_to_review(tab, clive, best[..24] + "######" + best[30..])
-  expect verdict(tab) == "Clive says 4 of 5 stars: What a tiny box! But I keep finding a dent."
-  expect findings(tab)
-    == "The box|70 cm drum case|2 cm smaller than ordered|"
-      + "The mattress: −1 star|99% sprang back|3 cm stayed dented"
+  shown = play_to_review(tab, clive, best[..24] + "######" + best[30..])
+  expect (shown.heading, shown.stars) == ("Clive says", 4)
+  expect shown.remark == "What a tiny box! But I keep finding a dent."
+  expect shown.box == ["The box", "70 cm drum case", "2 cm smaller than ordered"]
+  expect shown.mattress == ["The mattress: −1 star", "99% sprang back", "3 cm stayed dented"]
   expect tab.stored(:local, "bests") == as_saved([("crocodile", 4, 70, 3)])
   expect tab.count(css("[aria-label=Clive] .earned")) == 4
     and tab.is_focused("Next: Princess Ember")
@@ -123,11 +117,11 @@ test "one slip costs Clive a star, which is still enough to move on" {
 test "Princess Ember's order is the last, so even five stars only offers another try" {
   set_time_limit(240s)
   tab = open_game()
-  play_to_review(tab, ember, plays.five_star_for(ember))
-  expect verdict(tab)
-    == "Princess Ember says 5 of 5 stars: I can feel every pea. You shall have half my kingdom."
-  expect findings(tab)
-    == "The box|82 cm rain barrel|2 cm smaller than ordered|The mattress|100% sprang back|Not one dent"
+  shown = play_to_review(tab, ember, plays.five_star_for(ember))
+  expect (shown.heading, shown.stars) == ("Princess Ember says", 5)
+  expect shown.remark == "I can feel every pea. You shall have half my kingdom."
+  expect shown.box == ["The box", "82 cm rain barrel", "2 cm smaller than ordered"]
+  expect shown.mattress == ["The mattress", "100% sprang back", "Not one dent"]
   expect tab.stored(:local, "bests") == as_saved([("dragon", 5, 82, 0)])
   expect text(tab, ".afterward button") == "Replay|Try again" and tab.is_focused("Try again")
 

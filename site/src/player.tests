@@ -122,6 +122,48 @@ pub fn review_held(tab: BrowserTab, order: Order) {
   tab.click("Skip")
 }
 
+// All that the review's card says. The box and the mattress each have a title, a figure and a note.
+pub data ShownReview {
+  heading: Text,
+  marks: Text,
+  stars: Int,
+  says_least: Bool,
+  remark: Text,
+  box: List<Text>,
+  mattress: List<Text>,
+}
+
+pub fn read_review(tab: BrowserTab) -> ShownReview {
+  stars = tab.count(css(".review .earned"))
+  expect tab.name_of(css(".review .stars")) == "{stars} of 5 stars"
+  says_least = tab.count(css(".least")) > 0
+  if says_least { expect text(tab, ".least") == "One star is the least." }
+  lines = tab.texts(css(".review :is(dt, dd b, dd small)"))
+  expect lines.size == 6
+  ShownReview {
+    heading: text(tab, ".review h2"),
+    marks: text(tab, ".review :is(.new-best, .practice, .turned)"),
+    stars,
+    says_least,
+    remark: text(tab, ".review q"),
+    box: lines[..3],
+    mattress: lines[3..],
+  }
+}
+
+// The marks, the stars, the box and the dents, on one line.
+pub fn ShownReview.summary(self) -> Text {
+  score = "{@stars.with_noun("star", "stars")}, {@box[1]}, {@mattress[2]}"
+  if @marks.is_empty() { score } else { "{@marks}: {score}" }
+}
+
+// Waits for the roll to be finished, and skips to its review.
+pub fn skip_to_review(tab: BrowserTab) -> ShownReview {
+  expect becomes_true(40s, () => tab.is_visible("Skip"))
+  tab.click("Skip")
+  read_review(tab)
+}
+
 // What a replay shows: its step, the box so far, the ordered box, the dents and the heat.
 pub fn moment(tab: BrowserTab) -> Text { "{text(tab, "#step, .figures dd")}|{heat(tab)}" }
 

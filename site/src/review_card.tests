@@ -1,6 +1,6 @@
 import test_tabs { BrowserTab, TestColor, css, wait }
 import ./customers { frank, gloria }
-import ./player { open_game, text, wait_ticks }
+import ./player { open_game, read_review, text, wait_ticks }
 import ./plays
 
 with test_tabs
@@ -42,12 +42,11 @@ test "a well packed mattress is boxed, opened and given five stars" {
   tab.key_repeat("space")
   tab.key_up("space")
 
-  expect tab.name_of(css(".review .stars")) == "5 of 5 stars"
-    and tab.count(css(".review .earned")) == 5
-  expect text(tab, ".review dt") == "The box|The mattress"
-  expect text(tab, ".review b") == "50 cm cake box|100% sprang back"
-  expect text(tab, ".review dd small") == "6 cm smaller than ordered|Not one dent"
-  expect tab.count(css(".new-best")) == 1 and tab.count(css(".order-book .earned")) == 5
+  review = read_review(tab)
+  expect review.stars == 5
+  expect review.box == ["The box", "50 cm cake box", "6 cm smaller than ordered"]
+  expect review.mattress == ["The mattress", "100% sprang back", "Not one dent"]
+  expect review.marks == "New best" and tab.count(css(".order-book .earned")) == 5
 
   tab.press("space")
   expect text(tab, ".ticket h2") == "Marmalade the cat" and tab.is_visible("Hold to start")
@@ -67,16 +66,16 @@ test "a careless one loses stars, and the bed shows just where it was dented" {
   wind(tab, beats)
   tab.click("Skip")
   wait(200ms)
-  expect tab.name_of(css(".review .stars")) == "2 of 5 stars"
-  expect text(tab, ".review dt") == "The box: −2 stars|The mattress: −1 star"
-  expect text(tab, ".review b") == "68 cm drum case|97% sprang back"
-  expect text(tab, ".review dd small") == "12 cm bigger than ordered|8 cm stayed dented"
+  review = read_review(tab)
+  expect review.stars == 2
+  expect review.box == ["The box: −2 stars", "68 cm drum case", "12 cm bigger than ordered"]
+  expect review.mattress == ["The mattress: −1 star", "97% sprang back", "8 cm stayed dented"]
 
   dent = TestColor { r: 194, g: 37, b: 92, a: 255 }
   expect [69, 73, 78, 82, 244].map(i => frame_under(tab, i) == dent)
     == [false, true, true, false, false]
 
-  expect tab.count(css(".new-best")) == 0 and tab.is_focused("Try again")
+  expect review.marks == "" and tab.is_focused("Try again")
   tab.click("Try again")
   expect text(tab, ".best") == "Your best: 4 stars, for a 60 cm box with 0 cm dented."
   expect tab.is_visible("Hold to start") and text(tab, ".figures dd") == "12 cm|56 cm|0 cm"
@@ -89,7 +88,7 @@ test "the review still comes when the score can't be saved" {
   tab.set_frame_rate(10)
   tab.press("space")
   wait(35s)
-  expect tab.name_of(css(".review .stars")) == "2 of 5 stars"
+  expect read_review(tab).stars == 2
 }
 
 // Holds the button through Frank's order, for one star, a 58 cm box and 97 cm of dents. The page
@@ -100,8 +99,9 @@ fn claims_new_best(seen: Str?, saved: Str?) -> Bool {
   tab.store(:local, "bests", seen)
   tab.store(:local, "bests", saved, is_heard: false)
   player.review_held(tab, frank)
-  expect text(tab, ".review b") == "58 cm hatbox|69% sprang back"
-  tab.count(css(".new-best")) == 1
+  review = read_review(tab)
+  expect (review.box[1], review.mattress[1]) == ("58 cm hatbox", "69% sprang back")
+  review.marks == "New best"
 }
 
 test "one star isn't a new best when another tab has saved four" {
@@ -125,11 +125,10 @@ test "a review that takes five stars says that one is the least" {
   set_time_limit(240s)
   tab = open_game()
   player.review_held(tab, gloria)
-  expect text(tab, ".review dt") == "The box: −2 stars|The mattress: −3 stars"
-  expect text(tab, ".review b") == "78 cm drum case|77% sprang back"
-  expect text(tab, ".review dd small") == "10 cm bigger than ordered|108 cm stayed dented"
-  expect tab.name_of(css(".review .stars")) == "1 of 5 stars"
-  expect text(tab, ".least") == "One star is the least."
+  review = read_review(tab)
+  expect review.box == ["The box: −2 stars", "78 cm drum case", "10 cm bigger than ordered"]
+  expect review.mattress == ["The mattress: −3 stars", "77% sprang back", "108 cm stayed dented"]
+  expect review.stars == 1 and review.says_least
 }
 
 test "letting go of Frank's order at 170 warns of the pillow that then costs him his box" {
@@ -142,8 +141,9 @@ test "letting go of Frank's order at 170 warns of the pillow that then costs him
   expect tab.name_of(css("canvas")) == "The factory. Next: pillow will land over pillow"
   wait_ticks(188)
   tab.click("Skip")
-  expect tab.name_of(css(".review .stars")) == "1 of 5 stars"
-  expect text(tab, ".review dd small") == "6 cm bigger than ordered|74 cm stayed dented"
+  review = read_review(tab)
+  expect review.summary() == "1 star, 62 cm hatbox, 74 cm stayed dented"
+  expect review.box[2] == "6 cm bigger than ordered"
 
   tab.click("Replay")
   tab.type("Moment", "227")

@@ -1,5 +1,5 @@
 // Turning a mattress around, on the page.
-import test_tabs { BrowserTab, becomes_true, css, wait }
+import test_tabs { BrowserTab, css, wait }
 import ./customers { gloria, marmalade, monty }
 import ./orders { Order }
 import ./player { heat, open_game, text }
@@ -9,19 +9,10 @@ with test_tabs
 
 fn is_marked(tab: BrowserTab) -> Bool { tab.is_visible("Turned around") }
 
-// Waits for the roll to be finished, and returns the review's marks, stars, box and dents.
-fn review(tab: BrowserTab) -> Text {
-  expect becomes_true(40s, () => tab.is_visible("Skip"))
-  tab.click("Skip")
-  marks = text(tab, ".review :is(.new-best, .practice, .turned)")
-  stars = tab.count(css(".review .earned"))
-  box = tab.texts(css(".review b"))[0].cut(' ').0
-  "{marks}: {stars}, {box} cm, {tab.texts(css(".review small"))[1]}"
-}
-
+// Holds the button until the roll is finished, and sums up its review.
 fn held(tab: BrowserTab, order: Order) -> Text {
   _ = player.hold_to_end(tab, order)
-  review(tab)
+  player.skip_to_review(tab).summary()
 }
 
 test "turning marks the play from its ticket through its review, and doesn't start the belt" {
@@ -43,7 +34,8 @@ test "turning marks the play from its ticket through its review, and doesn't sta
   wait(5s)
   tab.press("t")
   expect tab.name_of(css("canvas")) == "Marmalade opens the box" and is_marked(tab)
-  expect review(tab) == "Turned around: 1, 74 cm, 111 cm stayed dented"
+  expect player.skip_to_review(tab).summary()
+    == "Turned around: 1 star, 74 cm drum case, 111 cm stayed dented"
 }
 
 test "T turns it back, and does nothing once the play has begun" {
@@ -66,7 +58,7 @@ test "T turns it back, and does nothing once the play has begun" {
   tab.press("t")
   expect tab.is_visible("Paused") and not is_marked(tab) and not tab.is_visible("Turn it around")
   tab.key_down("space")
-  expect review(tab) == ": 1, 68 cm, 145 cm stayed dented"
+  expect player.skip_to_review(tab).summary() == "1 star, 68 cm drum case, 145 cm stayed dented"
   tab.key_up("space")
 
   for button in ["Replay", "Back"] {
@@ -82,7 +74,7 @@ test "it stays turned for another try, and choosing a customer or reloading give
   turned = monty.turned()
   tab = open_game()
   player.choose(tab, turned)
-  expect held(tab, turned) == "Turned around: 1, 72 cm, 160 cm stayed dented"
+  expect held(tab, turned) == "Turned around: 1 star, 72 cm drum case, 160 cm stayed dented"
   tab.click("Try again")
   expect is_marked(tab)
   player.hold_for(tab, 20)
@@ -90,7 +82,7 @@ test "it stays turned for another try, and choosing a customer or reloading give
   expect is_marked(tab) and tab.is_visible("Hold to start")
   player.hold_for(tab, 20)
   tab.click("Start over")
-  expect held(tab, turned) == "Turned around: 1, 72 cm, 160 cm stayed dented"
+  expect held(tab, turned) == "Turned around: 1 star, 72 cm drum case, 160 cm stayed dented"
 
   tab.click("Next: Gloria")
   expect not is_marked(tab)
@@ -108,9 +100,10 @@ test "a customer has one best, whichever way it was fed" {
   set_time_limit(400s)
   tab = open_game()
   tab.click("Gloria")
-  expect held(tab, gloria) == ": 1, 78 cm, 108 cm stayed dented"
+  expect held(tab, gloria) == "1 star, 78 cm drum case, 108 cm stayed dented"
   player.choose(tab, gloria.turned())
-  expect held(tab, gloria) == "New best|Turned around: 1, 74 cm, 166 cm stayed dented"
+  expect held(tab, gloria)
+    == "New best|Turned around: 1 star, 74 cm drum case, 166 cm stayed dented"
   saved = player.all_saved(tab)
   expect saved == [
     ("bests", `{"scores":{"giraffe":{"stars":1,"box_width":74,"dent_count":166}}}`),
@@ -123,15 +116,21 @@ test "a customer has one best, whichever way it was fed" {
     expect tab.is_visible("Replay my best")
   }
 
-  expect held(tab, gloria) == ": 1, 78 cm, 108 cm stayed dented" and player.all_saved(tab) == saved
+  expect held(tab, gloria) == "1 star, 78 cm drum case, 108 cm stayed dented"
+    and player.all_saved(tab) == saved
 }
 
 test "a best's replay and its practice lie as it was played, and the ticket stays as it was left" {
   set_time_limit(240s)
   (usual, turned) = (marmalade, marmalade.turned())
   (best, on_ticket, ending, practiced) = each(
-    (turned, usual, "74 cm|111 cm", "Practice|Turned around: 1, 74 cm, 111 cm stayed dented"),
-    (usual, turned, "68 cm|145 cm", "Practice: 1, 68 cm, 145 cm stayed dented"),
+    (
+      turned,
+      usual,
+      "74 cm|111 cm",
+      "Practice|Turned around: 1 star, 74 cm drum case, 111 cm stayed dented",
+    ),
+    (usual, turned, "68 cm|145 cm", "Practice: 1 star, 68 cm drum case, 145 cm stayed dented"),
   )
 
   tab = open_game()
