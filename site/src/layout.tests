@@ -21,6 +21,13 @@ test "the help's button is in view on a small phone that's on its side" {
   expect button.x + button.width <= 568.0
 }
 
+test "the page fits a phone" {
+  tab = open_game()
+  tab.resize(340, 640)
+  button = tab.bounding_box(css("#squeeze"))
+  expect not tab.overflows_horizontally(css("html")) and button.y + button.height <= 640.0
+}
+
 fn scrolls(tab: BrowserTab, height: Int) -> Bool {
   tab.overflows_horizontally(css("html"))
     or tab.bounding_boxes(css(".game > *")).any(part => part.y + part.height > F64(height) + 0.5)
@@ -150,7 +157,7 @@ fn spoiled_sizes(tab: BrowserTab, order: Order, job: Job) -> List<(Int, Int)> {
   })
 }
 
-test "at every size, the new ticket, a replay and practice fit, and leave the machine in view" {
+test "at every size, a best's ticket, replay and practice fit, and leave the machine in view" {
   set_time_limit(400s)
   (order, finding_count) = each((monty, 6), (ember, 4), (ember.turned(), 4))
   whole = awkward_play(order)
