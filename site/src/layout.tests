@@ -14,13 +14,6 @@ import ./plays
 
 with test_tabs
 
-test "the help's button is in view on a small phone that's on its side" {
-  tab = open_game()
-  tab.resize(568, 320)
-  button = tab.bounding_box("How to play")
-  expect button.x + button.width <= 568.0
-}
-
 test "the page fits a phone" {
   tab = open_game()
   tab.resize(340, 640)
@@ -33,23 +26,12 @@ fn scrolls(tab: BrowserTab, height: Int) -> Bool {
     or tab.bounding_boxes(css(".game > *")).any(part => part.y + part.height > F64(height) + 0.5)
 }
 
-test "on a touch screen, the help's button is in view and the page doesn't scroll" {
-  tab = open_game(has_touch: true)
-  spoiled = [(760, 540), (768, 1024), (568, 320)].filter(((width, height)) => {
-    tab.resize(width, height)
-    button = tab.bounding_box("How to play")
-    button.x + button.width > F64(width) or scrolls(tab, height)
-  })
-
-  expect spoiled == []
-}
-
 // Whether the page scrolls, or a button or a gauge is cut off or lies on another.
 fn is_crowded(tab: BrowserTab, width: Int, height: Int) -> Bool {
   parts = tab.bounding_boxes(css("button, .heat > *, .figures > div, .timeline > *, .findings > *"))
   scrolls(tab, height) or parts.any(part => {
     part.x < 0.0
-      or part.x + part.width > F64(width) + 0.5
+      or part.x + part.width > F64(width)
       or part.y < 0.0
       or part.y + part.height > F64(height) + 0.5
       or parts.any(other => other != part and other.overlaps(part))
@@ -70,6 +52,7 @@ fn crowded_sizes(tab: BrowserTab) -> List<(Int, Int)> {
 test "on every screen and at every size, each button and gauge is in view and clear of the others" {
   set_time_limit(240s)
   tab = open_game(has_touch: each(false, true))
+  as_opened = crowded_sizes(tab)
 
   // Clive's review has the widest button, and the gauges are widest when both have bad news.
   tab.click("Clive")
@@ -83,14 +66,7 @@ test "on every screen and at every size, each button and gauge is in view and cl
   expect becomes_true(10s, () => tab.is_visible("Skip"))
   boxing = crowded_sizes(tab)
   tab.click("Skip")
-  expect [at_start, overheated, boxing, crowded_sizes(tab)] == [[], [], [], []]
-}
-
-test "the help opens at its beginning on a phone" {
-  tab = open_game()
-  tab.resize(375, 553)
-  tab.click("How to play")
-  expect tab.bounding_box(css(".help h2")).y >= tab.bounding_box(css(".help")).y
+  expect [as_opened, at_start, overheated, boxing, crowded_sizes(tab)] == [[], [], [], [], []]
 }
 
 test "at every size, the help opens with its title and its button in view" {

@@ -97,13 +97,6 @@ fn is_alarm_whole(tab: BrowserTab, job: Job, size: (Int, Int)) -> Bool {
   lowest - highest >= 1.75 * camera.text_size() - 8.0 - 2.0 / camera.scale
 }
 
-test "on a small phone, the lump's tag doesn't hide that the roller is too hot" with test_tabs {
-  set_time_limit(120s)
-  (tab, job) = paused_after(104)
-  expect is_alarm_whole(tab, job, (1280, 800))
-  expect is_alarm_whole(tab, job, (320, 568))
-}
-
 test "at every size, the alarm can be read whether the roller is low or has lifted" with test_tabs {
   set_time_limit(240s)
   (tab, job) = paused_after(each(104, 76), has_touch: each(false, true))

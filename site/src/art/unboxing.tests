@@ -76,12 +76,6 @@ fn is_bed_covered(tab: BrowserTab, order: Order, job: Job, size: (Int, Int)) -> 
   card.y + card.height > top
 }
 
-test "on a small phone, the review leaves Frank's mattress in view" with test_tabs {
-  set_time_limit(240s)
-  (tab, job) = open_review(frank)
-  expect not is_bed_covered(tab, frank, job, (375, 553))
-}
-
 test "on the smallest touch screen, the review of a turned practice leaves the mattress in view"
     with test_tabs {
   set_time_limit(240s)
