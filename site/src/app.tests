@@ -104,6 +104,30 @@ test "pausing stops everything, and a press carries on" {
   expect not tab.is_visible("Paused")
 }
 
+test "with Alt down, T doesn't turn, P doesn't pause and R doesn't start over" {
+  tab = open_game()
+  tab.press("alt+t")
+  expect tab.is_visible("Turn it around") and not tab.is_visible("Turned around")
+  tab.key_down("space")
+  wait(2s)
+  for key in ["alt+p", "alt+r"] {
+    tab.press(key)
+    expect text(tab, "#squeeze") == "Hold to squeeze" and tab.count(css(down)) == 1
+  }
+}
+
+test "a pause forgets a key that's still down" {
+  tab = open_game()
+  tab.key_down("space")
+  wait(2s)
+  tab.press("p")
+  tab.press("p")
+  expect text(tab, "#squeeze") == "Hold to squeeze" and tab.count(css(down)) == 0
+  expect heat(tab) > 0
+  wait(2s)
+  expect heat(tab) == 0
+}
+
 test "leaving the tab pauses, and lets go of the button" {
   tab = open_game()
   tab.key_down("space")

@@ -29,7 +29,8 @@ fn expect_page_shows(tab: BrowserTab, order: Order, expected: Job) {
 
 // Plays an order, checking the page after every beat, and skips to the review.
 fn play_to_review(tab: BrowserTab, wanted: Order, beats: Str) -> ShownReview {
-  player.wind_order(tab, wanted, beats, expected => expect_page_shows(tab, wanted, expected))
+  whole = plays.by_beats(wanted, beats)
+  player.wind_order(tab, wanted, whole, expected => expect_page_shows(tab, wanted, expected))
   tab.click("Skip")
   player.read_review(tab)
 }
@@ -133,7 +134,7 @@ test "turned around, Monty's belt, figures and forecast follow the rules to five
   set_time_limit(240s)
   tab = open_game()
   turned = monty.turned()
-  player.wind_order(tab, turned, plays.five_star_for(turned), expected => {
+  player.wind_order(tab, turned, plays.by_beats(turned, plays.five_star_for(turned)), expected => {
     expect_page_shows(tab, turned, expected)
     expect text(tab, ".turned") == "Turned around"
   })

@@ -161,6 +161,25 @@ test "on a touch screen, Princess Ember's ticket that offers a replay leaves the
   expect spoiled == []
 }
 
+fn shows_at(tab: BrowserTab, selector: Str, sizes: [(Int, Int)]) -> List<Bool> {
+  sizes.map(((width, height)) => {
+    tab.resize(width, height)
+    tab.is_visible(css(selector))
+  })
+}
+
+test "a ticket leaves out the request where it's short of room, and sooner if it offers a replay" {
+  tab = open_game()
+  expect shows_at(tab, ".ticket q", [(320, 480), (390, 599), (844, 390)]) == [true, true, false]
+  player.save_best(tab, frank, plays.held(frank))
+  expect shows_at(tab, ".ticket q", [(359, 720), (390, 599), (360, 720), (390, 600)])
+    == [false, false, true, true]
+}
+
+test "the customers' names show in a window that's at least 1180 wide" {
+  expect shows_at(open_game(), ".order-book .name", [(1180, 800), (1179, 800)]) == [true, false]
+}
+
 // Whether the ticket and its mark are wholly in the picture, and clear of the overview.
 fn does_ticket_fit(tab: BrowserTab) -> Bool {
   canvas = tab.bounding_box(css("canvas"))

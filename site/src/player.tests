@@ -59,21 +59,24 @@ pub fn choose(tab: BrowserTab, order: Order) {
 // No belt is as fast as this frame rate, so every tick has a frame to itself.
 const frames_per_second = 25
 
-// Chooses an order, and plays it to the tick until its last section is on the spindle. The play has
-// to begin with a press, which starts the belt. The rules alone play it alongside, and `look` is
-// given their job after each beat.
-pub fn wind_order(tab: BrowserTab, order: Order, beats: Str, look: fn(Job)) {
+// Chooses an order, and makes a whole play's presses to the tick. The play has to begin with a press,
+// which starts the belt. The rules alone play it alongside, and `look` is given their job at least
+// once a beat.
+pub fn wind_order(tab: BrowserTab, order: Order, whole: Play, look: fn(Job)) {
   choose(tab, order)
   tab.set_frame_rate(frames_per_second)
   wait(100ms)
 
   var job = Job(order.sections()), is_down = false, frames = 0
   while not job.is_finished() {
-    is_held = plays.is_held(beats, job.position)
+    is_held = whole.presses[job.position]
     if is_held and not is_down { tab.key_down("space") }
     if is_down and not is_held { tab.key_up("space") }
     is_down = is_held
-    for _ in 0..plays.sections_per_beat { job.tick(is_held) }
+    for _ in 0..plays.sections_per_beat {
+      if whole.presses.get(job.position) != is_held { break }
+      job.tick(is_held)
+    }
 
     // A tick that falls just on a frame may be rounded into the next, so that one is waited for.
     due = job.position * frames_per_second / order.sections_per_second + 1

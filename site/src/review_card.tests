@@ -1,6 +1,8 @@
 import test_tabs { BrowserTab, TestColor, css, wait }
-import ./customers { frank, gloria }
-import ./player { open_game, read_review, text, wait_ticks }
+import ./customers { frank, gloria, marmalade }
+import ./orders { Order }
+import ./play { Play }
+import ./player { ShownReview, open_game, read_review, text, wait_ticks }
 import ./plays
 
 with test_tabs
@@ -150,4 +152,61 @@ test "letting go of Frank's order at 170 warns of the pillow that then costs him
   expect tab.name_of(css("canvas")) == "The factory. Next: pillow will land over pillow"
   tab.press("right")
   expect tab.name_of(css("canvas")) == "The factory"
+}
+
+fn review_of(order: Order, whole: Play) -> ShownReview {
+  tab = open_game()
+  player.wind_order(tab, order, whole, _ => {})
+  player.skip_to_review(tab)
+}
+
+test "a huge box with dents gets one star, which is only explained if five or more were taken" {
+  set_time_limit(240s)
+  (steps, summary, remark, says_least) = each(
+    (
+      20,
+      "1 star, 78 cm drum case, 1 cm stayed dented",
+      "An enormous box, and it still arrived with a dent.",
+      false,
+    ),
+    (
+      40,
+      "1 star, 72 cm drum case, 22 cm stayed dented",
+      "It came in a huge box, and it's shaped like a mountain range.",
+      true,
+    ),
+  )
+
+  review = review_of(frank, plays.held_until(frank, steps))
+  expect (review.summary(), review.remark, review.says_least) == (summary, remark, says_least)
+}
+
+test "a steady rhythm gets a middling review, whose remark says what went wrong" {
+  set_time_limit(240s)
+  (order, down, up, summary, remark) = each(
+    (
+      frank,
+      20,
+      10,
+      "3 stars, 56 cm cake box, 28 cm stayed dented",
+      "Lovely box. I appear to be sleeping in a ditch.",
+    ),
+    (
+      marmalade,
+      10,
+      10,
+      "4 stars, 66 cm hatbox, Not one dent",
+      "Heavenly. The box only just stuck in the door.",
+    ),
+    (
+      marmalade,
+      15,
+      5,
+      "3 stars, 66 cm hatbox, 6 cm stayed dented",
+      "A bit big and a bit bumpy, but I've slept on worse.",
+    ),
+  )
+
+  review = review_of(order, plays.by_steps(order, moment => moment % (down + up) < down))
+  expect (review.summary(), review.remark) == (summary, remark)
 }

@@ -1,6 +1,6 @@
 // Saved bests and their presses, on the page: when they show, and what damage to them costs.
 import json
-import test_tabs { BrowserTab, css, wait }
+import test_tabs { BrowserTab, becomes_true, css, wait }
 import ./customers { frank, gloria, marmalade }
 import ./orders
 import ./player { open_game, text }
@@ -71,6 +71,22 @@ test "a first score is saved at once, but its star waits for the review" {
   expect row_stars(tab) == [0, 3, 0, 0, 0, 0]
   tab.click("Skip")
   expect row_stars(tab) == [0, 3, 0, 1, 0, 0]
+}
+
+test "starting over during the boxing keeps the score and its replay, and no review comes" {
+  set_time_limit(240s)
+  tab = open_game()
+  _ = player.choose_and_hold(tab, frank)
+  wait(1s)
+  expect tab.name_of(css("canvas")) == "The roll goes into a 58 cm hatbox"
+  tab.press("r")
+  expect row_stars(tab) == [1, 0, 0, 0, 0, 0]
+
+  // That's longer than the boxing and the opening take.
+  expect not becomes_true(12s, () => tab.count(css(".review")) > 0)
+  expect row_stars(tab) == [1, 0, 0, 0, 0, 0]
+  expect text(tab, ".best") == "Your best: 1 star, for a 58 cm box with 97 cm dented."
+  expect tab.is_visible("Replay my best")
 }
 
 const held_score = `"cat":{"stars":1,"box_width":68,"dent_count":145}`

@@ -1,5 +1,5 @@
 import test_tabs { BrowserTab, TestColor, css, wait }
-import ./customers { frank, marmalade }
+import ./customers { ember, frank, marmalade }
 import ./job { Job }
 import ./player { heat, moment, open_game, text }
 import ./plays
@@ -155,4 +155,55 @@ test "pressing things at random in a replay never breaks the page" {
   player.save_best(tab, frank, plays.held(frank))
   tab.click("Replay my best")
   tab.run_random_steps(40)
+}
+
+test "the play after a best's replay is a real one, with none of the replay's presses" {
+  set_time_limit(240s)
+  tab = open_game()
+  player.save_best(tab, frank, plays.held(frank))
+  tab.click("Replay my best")
+  tab.type("Moment", "100")
+  tab.click("Back")
+  tab.set_frame_rate(10)
+  tab.press("space")
+  review = player.skip_to_review(tab)
+  expect review.summary() == "New best: 2 stars, 72 cm drum case, Not one dent"
+  expect review.remark == "Very comfortable. We had to take the roof off to get it in."
+}
+
+test "a replay of Princess Ember's held play says where each lump will land, until none is left" {
+  set_time_limit(120s)
+  tab = open_game()
+  player.save_best(tab, ember, plays.held(ember))
+  tab.click("Replay my best")
+  for (step, words) in [
+    (40, "The factory. Next: pea will land clear"),
+    (60, "The factory. Next: pillow will land on pea!"),
+    (300, "The factory. Next: springs will land over pea"),
+    (520, "The factory. Next: pea will land over pillow"),
+    (560, "The factory"),
+  ] {
+    tab.type("Moment", "{step}")
+    expect tab.name_of(css("canvas")) == words
+  }
+}
+
+test "the up and down arrows step a replay from a finding, and leaving the tab stops it" {
+  set_time_limit(120s)
+  tab = open_game()
+  player.save_best(tab, marmalade, plays.held(marmalade))
+  tab.click("Replay my best")
+  tab.click("Too wide at step 304")
+  tab.press("up")
+  expect moment(tab) == held_moment(245)
+  tab.press("down")
+  tab.press("down")
+  expect moment(tab) == held_moment(243)
+
+  tab.press("p")
+  expect tab.is_visible("Pause")
+  tab.hide()
+  tab.show()
+  wait(1s)
+  expect moment(tab) == held_moment(243) and tab.is_visible("Carry on")
 }
