@@ -5,7 +5,6 @@ import ./art/factory
 import ./art/point { Point, xy }
 import ./art/pose { Pose }
 import ./customers { ember, frank, monty }
-import ./forecast { Forecast }
 import ./job { Job }
 import ./orders { Order }
 import ./play { Play }
@@ -109,9 +108,8 @@ fn overview_in(canvas: BoundingBox) -> BoundingBox {
 // Whether the roller and all of the roll are in the picture, with nothing over them.
 fn is_machine_in_view(tab: BrowserTab, order: Order, job: Job) -> Bool {
   canvas = tab.bounding_box(css("canvas"))
-  (pose, forecast) = (Pose(job), Forecast(job, order.lumps))
-  scene = factory.Scene { order, job, forecast, pose, seconds: 0.0 }
-  camera = factory.camera_for(scene, xy(canvas.width, canvas.height))
+  pose = Pose(job)
+  camera = player.camera_of(tab, order, pose)
   var covers =
     tab.bounding_boxes(css("button, .ticket, .notice, .practice, .turned, .findings, footer"))
   if canvas.height >= 224.0 { covers.push(overview_in(canvas)) }
@@ -221,12 +219,12 @@ test "at every size, every ticket fits when it's turned around, and leaves the o
 
 // Whether some marks, which are measured from the picture's corner, are below the bars and their
 // caption, and so the roller too, and clear of the roll.
-fn are_clear(marks: [BoundingBox], scene: factory.Scene, size: Point) -> Bool {
-  camera = factory.camera_for(scene, size)
-  center = camera.origin + scene.pose.spindle() * camera.scale
+fn are_clear(marks: [BoundingBox], order: Order, pose: Pose, size: Point) -> Bool {
+  camera = factory.camera_for(order, pose, size)
+  center = camera.origin + pose.spindle() * camera.scale
   marks.all(mark => {
     mark.y > camera.origin.y + 150.0 * camera.scale + 22.0
-      and distance(mark, center) > scene.pose.reach * camera.scale
+      and distance(mark, center) > pose.reach * camera.scale
   })
 }
 
@@ -255,12 +253,11 @@ test "at every size and all through every order, Paused is off the bars, the rol
   for order in plays.either_way {
     for beats in [plays.left_alone, plays.held_throughout, plays.five_star_for(order), worst_pile] {
       var job = Job(order.sections())
-      forecast = Forecast(job, order.lumps)
       while not job.is_finished() {
         for _ in 0..4 { job.tick(plays.is_held(beats, job.position)) }
-        scene = factory.Scene { order, job, forecast, pose: Pose(job), seconds: 0.0 }
+        pose = Pose(job)
         for i, (size, marks) in layouts {
-          if not are_clear(marks, scene, size) { covered.add(player.window_sizes[i]) }
+          if not are_clear(marks, order, pose, size) { covered.add(player.window_sizes[i]) }
         }
       }
     }

@@ -1,6 +1,9 @@
 // Steps that the page tests share.
 import json
 import test_tabs { BrowserTab, becomes_true, css, open_blank_tab, wait }
+import ./art/factory { Camera }
+import ./art/point { Point, xy }
+import ./art/pose { Pose }
 import ./bests { Bests, Score }
 import ./boxes
 import ./job { Job }
@@ -109,6 +112,16 @@ pub fn text(tab: BrowserTab, selector: Str) -> Text { tab.texts(css(selector)).j
 pub fn heat(tab: BrowserTab) -> Int {
   value = tab.attribute(css("[role=meter]"), "aria-valuenow") else panic("the gauge has no value")
   value.to_int() else panic("the gauge's value isn't a number")
+}
+
+pub fn picture_size(tab: BrowserTab) -> Point {
+  canvas = tab.bounding_box(css("canvas"))
+  xy(canvas.width, canvas.height)
+}
+
+// The camera that the factory is drawn with, in this tab's window.
+pub fn camera_of(tab: BrowserTab, order: Order, pose: Pose) -> Camera {
+  factory.camera_for(order, pose, picture_size(tab))
 }
 
 // Phones either way up, and larger windows on both sides of where the style sheet changes.

@@ -33,7 +33,7 @@ pub fn draw(pen: Pen, size: Point, scene: Scene, seconds: F64) {
   box_width = boxes.smallest_for(scene.job.roll)
   factory.draw_wall(pen, size)
   lift = ease(seconds, 0.0, lifted)
-  camera = factory.camera_for(scene, size)
+  camera = factory.camera_for(scene.order, scene.pose, size)
   center = (camera.origin + scene.pose.spindle() * camera.scale).toward(size / 2.0, lift)
   scale = mix(camera.scale, min(size.x, size.y) * 0.38 / (F64(box_width) * 5.0), lift)
 

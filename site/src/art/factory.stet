@@ -36,11 +36,10 @@ const under_overview = 62.0
 fn has_overview(screen: Point) -> Bool { screen.y >= 224.0 }
 
 // The camera backs away as the roll grows, to keep all of it in view, and the ring's bottom too.
-pub fn camera_for(scene: Scene, screen: Point) -> Camera {
+pub fn camera_for(order: Order, pose: Pose, screen: Point) -> Camera {
   corner = xy(0.0, close_up_height(screen))
   size = screen - corner
-  pose = scene.pose
-  radius = max(pose.reach, ordered_radius(scene))
+  radius = max(pose.reach, ordered_radius(order))
   (left, right) = (if size.x < size.y * 1.3 { 340.0 } else { 720.0 }, spindle_x + radius + 30.0)
   below = max(pose.depth + radius + 40.0, 200.0 + radius * 0.7)
 
@@ -65,7 +64,7 @@ pub fn camera_for(scene: Scene, screen: Point) -> Camera {
 
 pub fn draw(pen: Pen, size: Point, scene: Scene) {
   draw_wall(pen, size)
-  camera = camera_for(scene, size)
+  camera = camera_for(scene.order, scene.pose, size)
   draw_line(pen, scene, camera)
   taken = close_up_height(size)
   if taken > 0.0 {
@@ -128,13 +127,13 @@ fn draw_guides(pen: Pen, scene: Scene, camera: Camera) {
   })
 }
 
-fn ordered_radius(scene: Scene) -> F64 { F64(scene.order.box_width) * 5.0 }
+fn ordered_radius(order: Order) -> F64 { F64(order.box_width) * 5.0 }
 
 // A ring round the spindle shows the box that was ordered.
 fn draw_ordered_box(pen: Pen, scene: Scene, text_size: F64) {
   claim paint.tag(text: "{scene.order.box_width} cm box") called
 
-  (center, radius) = (scene.pose.spindle(), ordered_radius(scene))
+  (center, radius) = (scene.pose.spindle(), ordered_radius(scene.order))
   color = if scene.pose.reach <= radius { paint.gold } else { guides.warning }
   paint.disc(pen, center, radius, "rgb(8 20 26 / 0.35)")
   paint.dashed(pen, 14.0, () => paint.outline(pen, color, 3.5))

@@ -1,7 +1,7 @@
 import test_tabs { BrowserTab, TestColor, css, wait }
 import ../customers { frank, gloria, marmalade, monty }
 import ../play { Play }
-import ../player
+import ../player { camera_of }
 import ../plays
 
 const red = TestColor { r: 229, g: 56, b: 59, a: 255 }
@@ -12,12 +12,6 @@ const green = TestColor { r: 95, g: 211, b: 160, a: 255 }
 const yellow = TestColor { r: 255, g: 229, b: 92, a: 255 }
 const warning = TestColor { r: 255, g: 135, b: 135, a: 255 }
 const too_hot = TestColor { r: 255, g: 169, b: 77, a: 255 }
-
-fn camera_of(tab: BrowserTab, order: Order, job: Job, pose: Pose) -> Camera {
-  forecast = Forecast(job, order.lumps)
-  canvas = tab.bounding_box(css("canvas"))
-  camera_for(Scene { order, job, forecast, pose, seconds: 0.0 }, xy(canvas.width, canvas.height))
-}
 
 // The color at a place that's given in millimeters from the point under the roller.
 fn color_at(tab: BrowserTab, camera: Camera, place: Point) -> TestColor {
@@ -44,7 +38,7 @@ test "late in Monty's order, the red line, the ordered box and the pin are in th
   before = Pose(job)
   job.tick(true)
   pose = before.toward(Pose(job), 0.8)
-  camera = camera_of(tab, monty, job, pose)
+  camera = camera_of(tab, monty, pose)
 
   // The line and the mattress's top rise over the lump, and fall again.
   for section in 316..380 by 3 {
@@ -87,7 +81,7 @@ fn is_alarm_whole(tab: BrowserTab, job: Job, size: (Int, Int)) -> Bool {
   expect job.roller.is_overheated
   tab.resize(size.0, size.1)
   wait(50ms)
-  camera = camera_of(tab, frank, job, Pose(job))
+  camera = camera_of(tab, frank, Pose(job))
 
   // The pill is 1.75 times as tall as its text, and its edges are blurred.
   x = -feed.roller_radius - camera.text_size() * 3.5
@@ -114,7 +108,7 @@ test "each bar is under its section, and shows the hill that the section lands o
 
   // The pause came four fifths of the way through a tick.
   pose = Pose(before).toward(Pose(job), 0.8)
-  camera = camera_of(tab, frank, job, pose)
+  camera = camera_of(tab, frank, pose)
 
   // A bar stands 150 mm below the belt. It's 6 mm tall, and four fifths of its hill's height more.
   lowest = List.filled_by(360, i => job.roll.outline(i)).min() else panic("there's no outline")
@@ -144,8 +138,7 @@ test "at every size and all through every order, the roll is below the overview 
   tab = player.open_game(has_touch: each(false, true))
   pictures = player.window_sizes.map(((width, height)) => {
     tab.resize(width, height)
-    canvas = tab.bounding_box(css("canvas"))
-    xy(canvas.width, canvas.height)
+    player.picture_size(tab)
   })
 
   for order in plays.either_way {
@@ -157,12 +150,11 @@ test "at every size and all through every order, the roll is below the overview 
 
 fn expect_stays_in_view(order: Order, beats: Str, pictures: [Point]) {
   var job = Job(order.sections())
-  forecast = Forecast(job, order.lumps)
   while not job.is_finished() {
     job.tick(plays.is_held(beats, job.position))
     pose = Pose(job)
     for size in pictures {
-      camera = camera_for(Scene { order, job, forecast, pose, seconds: 0.0 }, size)
+      camera = camera_for(order, pose, size)
       middle = camera.origin.y + pose.depth * camera.scale
 
       // The overview is 46 pixels high, and 12 from the top.
@@ -180,7 +172,7 @@ test "at 1280 by 800, the ordered ring is drawn all the way round its bottom" wi
   var before = Job(job.sections)
   for _ in 0..195 { before.tick(true) }
   pose = Pose(before).toward(Pose(job), 0.8)
-  camera = camera_of(tab, frank, job, pose)
+  camera = camera_of(tab, frank, pose)
 
   // The stand hides the very bottom, and the ring is dashed.
   for first in [167, 186] {
@@ -194,7 +186,7 @@ test "at 1280 by 800, the ordered ring is drawn all the way round its bottom" wi
 fn is_line_drawn(tab: BrowserTab, job: Job) -> Bool {
   wait(200ms)
   pose = Pose(job)
-  camera = camera_of(tab, marmalade, job, pose)
+  camera = camera_of(tab, marmalade, pose)
   degrees = List.filled_by(360, i => i).max_by(i => job.roll.outline(359 - i)) else panic("no roll")
   [0.1, 0.4, 0.7, 1.0].all(share => {
     color_at(tab, camera, pose.spindle().around(pose.reach * share, F64(degrees))) == gold
@@ -222,7 +214,7 @@ fn lies_as(tab: BrowserTab, order: Order) -> List<Bool> {
   wait(100ms)
   job = Job(order.sections())
   (pose, middle) = (Pose(job), order.lumps[0].middle)
-  camera = camera_of(tab, order, job, pose)
+  camera = camera_of(tab, order, pose)
   on_belt = color_at(tab, camera, xy(pose.x_of(middle), -125.0 * 0.92)) == ticking
 
   // The overview's mattress runs from 872 to 1256 pixels, on a line 48 down. Its foam is 12 high.
@@ -263,7 +255,7 @@ test "a pause leaves the picture at its full brightness, with nothing over the b
   wait(40ms)
   var job = Job(marmalade.sections())
   for _ in 0..150 { job.tick(true) }
-  camera = camera_of(tab, marmalade, job, Pose(job))
+  camera = camera_of(tab, marmalade, Pose(job))
 
   // This is inside the mattress, above the red line and ahead of the next springs.
   foam = xy(-570.0, -45.0)
@@ -291,7 +283,7 @@ fn guides_at(
   wait(100ms)
   job = whole.at(moment).job
   pose = Pose(job)
-  camera = camera_of(tab, order, job, pose)
+  camera = camera_of(tab, order, pose)
   landing = Forecast(job, order.lumps).landing else panic("no lump is coming")
 
   // These are just above the tag's words, and on the pin's point.
