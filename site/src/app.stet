@@ -5,8 +5,9 @@ import ./controls { Controls, Pressable }
 import ./findings { Findings }
 import ./game
 import ./help { Help }
+import ./marks { Marks }
 import ./order_book { OrderBook, Ticket }
-import ./review_card { Marks, ReviewCard }
+import ./review_card { ReviewCard }
 import ./sound
 import ./stage { Stage }
 

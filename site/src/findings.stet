@@ -12,8 +12,8 @@ pub view Findings(replay: Replay) {
       <Finding step={step}>"Too wide at step {step}"</Finding>
     }
     <h3>"On the highest side:"</h3>
-    if replay.piled.is_empty() { <p>"no lumps"</p> }
-    for lump in replay.piled key lump.middle {
+    if replay.highest_side_lumps.is_empty() { <p>"no lumps"</p> }
+    for lump in replay.highest_side_lumps key lump.middle {
       <Finding step={lump.middle}>"{lump.stuffing.name} at {lump.middle} cm"</Finding>
     }
   </section>

@@ -1,8 +1,9 @@
 // The row of customers along the top, and the ticket for the one who's chosen.
 import ./boxes
 import ./game
+import ./marks { Marks }
 import ./orders { Customer }
-import ./review_card { Marks, StarRow }
+import ./review_card { StarRow }
 
 table portrait(customer: Customer) -> Str {
   :dachshund => "🐕"

@@ -62,9 +62,9 @@ pub fn choose(tab: BrowserTab, order: Order) {
 // No belt is as fast as this frame rate, so every tick has a frame to itself.
 const frames_per_second = 25
 
-// Chooses an order, and makes a whole play's presses to the tick. The play has to begin with a press,
-// which starts the belt. The rules alone play it alongside, and `look` is given their job at least
-// once a beat.
+// Chooses an order, and makes a whole play's presses to the tick. The play has to begin with a
+// press, which starts the belt. The rules alone play it alongside, and `look` is given their job at
+// least once a beat.
 pub fn wind_order(tab: BrowserTab, order: Order, whole: Play, look: fn(Job)) {
   choose(tab, order)
   tab.set_frame_rate(frames_per_second)

@@ -23,8 +23,8 @@ pub data Replay {
   // These two are the numbers of steps.
   first_dent: Int?,
   first_too_wide: Int?,
-  // The lumps on the highest side, innermost first.
-  piled: List<Lump>,
+  // The innermost comes first.
+  highest_side_lumps: List<Lump>,
 }
 
 pub fn Replay.new(order: Order, whole: Play) -> Replay {
@@ -55,8 +55,8 @@ pub fn Replay.new(order: Order, whole: Play) -> Replay {
 
   first_dent = steps.find_where(step => step.has_dented).map(i => i + 1)
   first_too_wide = steps.find_where(step => step.box_width > order.box_width).map(i => i + 1)
-  piled = on_highest_side(whole.job.roll, order.lumps)
-  Replay { whole, steps, first_dent, first_too_wide, piled }
+  highest_side_lumps = on_highest_side(whole.job.roll, order.lumps)
+  Replay { whole, steps, first_dent, first_too_wide, highest_side_lumps }
 }
 
 // The lumps that bulge across the line from the spindle to the farthest strip. An order lists its

@@ -4,7 +4,7 @@ import ./plays
 fn held(order: Order) -> Replay { Replay(order, plays.held(order)) }
 
 fn findings(found: Replay) -> (Int?, Int?, List<Text>) {
-  lumps = found.piled.map(lump => "{lump.stuffing.name} {lump.middle}")
+  lumps = found.highest_side_lumps.map(lump => "{lump.stuffing.name} {lump.middle}")
   (found.first_dent, found.first_too_wide, lumps)
 }
 

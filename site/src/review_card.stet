@@ -3,6 +3,7 @@ import icons { Icon }
 import ./boxes
 import ./delivery { Delivery, Review }
 import ./game
+import ./marks { Marks }
 
 pub view StarRow(count: Int) {
   <span class="stars" role="img" aria-label="{count} of 5 stars">
@@ -10,12 +11,6 @@ pub view StarRow(count: Int) {
       <span class.earned={star <= count}><Icon name={icons.star}/></span>
     }
   </span>
-}
-
-// What kind of play is on show.
-pub view Marks() {
-  if game.is_practice { <span class="practice">"Practice"</span> }
-  if game.order.is_turned { <span class="turned">"Turned around"</span> }
 }
 
 pub view ReviewCard(sent: Delivery, review: Review) {
@@ -33,21 +28,22 @@ pub view ReviewCard(sent: Delivery, review: Review) {
     </header>
     <q>{review.remark(@order.customer)}</q>
     <dl>
-      <Finding title="The box" stars_lost={review.lost_to_box}>
+      <Assessment title="The box" stars_lost={review.lost_to_box}>
         <b>"{sent.box_width} cm {boxes.nickname(sent.box_width)}"</b>
         <small>{against_order(sent.box_width - @order.box_width)}</small>
-      </Finding>
-      <Finding title="The mattress" stars_lost={review.lost_to_dents}>
+      </Assessment>
+      <Assessment title="The mattress" stars_lost={review.lost_to_dents}>
         <b>"{sent.percent_recovered()}% sprang back"</b>
         <small>
           if sent.dent_count == 0 { "Not one dent" } else { "{sent.dent_count} cm stayed dented" }
         </small>
-      </Finding>
+      </Assessment>
     </dl>
   </section>
 }
 
-view Finding(title: Str, stars_lost: Int, children: view()) {
+// What the customer made of the box, or of the mattress.
+view Assessment(title: Str, stars_lost: Int, children: view()) {
   <div class.costly={stars_lost > 0}>
     <dt>
       if stars_lost == 0 { {title} } else { "{title}: −{stars_lost.with_noun("star", "stars")}" }

@@ -65,7 +65,7 @@ pub fn camera_for(order: Order, pose: Pose, screen: Point) -> Camera {
 pub fn draw(pen: Pen, size: Point, scene: Scene) {
   draw_wall(pen, size)
   camera = camera_for(scene.order, scene.pose, size)
-  draw_line(pen, scene, camera)
+  draw_production_line(pen, scene, camera)
   taken = close_up_height(size)
   if taken > 0.0 {
     draw_close_up(pen, scene, xy(12.0, 68.0), xy(size.x - 24.0, taken - 68.0))
@@ -81,7 +81,7 @@ pub fn draw(pen: Pen, size: Point, scene: Scene) {
   draw_guides(pen, scene, camera)
 }
 
-// On a tall screen the whole line is small, so the spare room shows the roller from close by.
+// On a tall screen the production line is small, so the spare room shows the roller from close by.
 fn close_up_height(size: Point) -> F64 {
   if size.y > size.x * 1.2 { size.y * 0.42 } else { 0.0 }
 }
@@ -91,11 +91,15 @@ fn draw_close_up(pen: Pen, scene: Scene, corner: Point, size: Point) {
   pen.save()
   paint.block(pen, corner, size, "#1b3a45", rounding: 10.0)
   pen.clip()
-  draw_line(pen, scene, Camera { origin: corner + xy(size.x * 0.8, size.y - 34.0 * scale), scale })
+  draw_production_line(pen, scene, Camera {
+    origin: corner + xy(size.x * 0.8, size.y - 34.0 * scale),
+    scale,
+  })
+
   pen.restore()
 }
 
-fn draw_line(pen: Pen, scene: Scene, camera: Camera) {
+fn draw_production_line(pen: Pen, scene: Scene, camera: Camera) {
   pose = scene.pose
   left = camera.left()
   paint.placed(pen, camera.origin, camera.scale, 0.0, () => {
@@ -122,7 +126,7 @@ fn draw_guides(pen: Pen, scene: Scene, camera: Camera) {
     }
 
     landing = scene.forecast.landing else return
-    guides.draw_arrow(pen, landing, scene.job, scene.pose)
+    guides.draw_pin(pen, landing, scene.job, scene.pose)
     guides.draw_tag(pen, landing, scene.pose, camera.left(), camera.text_size())
   })
 }

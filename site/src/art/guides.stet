@@ -79,8 +79,8 @@ pub fn draw_alarm(pen: Pen, job: Job, pose: Pose, text_size: F64) {
   }
 }
 
-// An arrow turns with the roll, and points at the side where the lump will land.
-pub fn draw_arrow(pen: Pen, landing: Landing, job: Job, pose: Pose) {
+// The pin turns with the roll, and points at the side where the lump will land.
+pub fn draw_pin(pen: Pen, landing: Landing, job: Job, pose: Pose) {
   ahead = (landing.strip - job.roll.strips.size).floor_mod(360)
   radius = millimeters(job.roll.outline(ahead)) + 8.0
   degrees = pose.turned - F64(landing.strip)
