@@ -35,10 +35,10 @@ pub fn draw(pen: Pen, size: Point, scene: Scene, seconds: F64) {
   lift = ease(seconds, 0.0, lifted)
   camera = factory.camera_for(scene.order, scene.pose, size)
   center = (camera.origin + scene.pose.spindle() * camera.scale).toward(size / 2.0, lift)
-  scale = mix(camera.scale, min(size.x, size.y) * 0.38 / (F64(box_width) * 5.0), lift)
+  scale = mix(camera.scale, min(size.x, size.y) * 0.38 / hatbox.radius_for(box_width), lift)
 
   tried_width = width_on_trial(box_width, seconds)
-  radius = F64(tried_width) * 5.0 * scale
+  radius = hatbox.radius_for(tried_width) * scale
   paint.faded(pen, lift, () => paint.placed(pen, center, radius, 0.0, () => hatbox.draw_open(pen)))
   paint.placed(pen, center, scale, 0.0, () => draw_roll(pen, scene, fitted < seconds < admired))
   if lifted < seconds < admired {

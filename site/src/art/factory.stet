@@ -5,7 +5,9 @@ import ../job { Job }
 import ../orders { Order }
 import ./feed
 import ./guides
+import ./hatbox
 import ./machine
+import ./overview
 import ./paint { Pen }
 import ./point { Point, xy }
 import ./pose { Pose, spindle_x }
@@ -29,25 +31,19 @@ fn Camera.left(self) -> F64 { -@origin.x / @scale }
 // Words stay the same size on the screen, however far away the camera is.
 fn Camera.text_size(self) -> F64 { (@scale * 20.0).clamp(12.0, 15.0) / @scale }
 
-// The overview ends a little above this, in pixels from the top of the screen.
-const under_overview = 62.0
-
-// Only a replay makes the picture lower than this, and its slider shows how far along it is.
-fn has_overview(screen: Point) -> Bool { screen.y >= 224.0 }
-
 // The camera backs away as the roll grows, to keep all of it in view, and the ring's bottom too.
 pub fn camera_for(order: Order, pose: Pose, screen: Point) -> Camera {
   corner = xy(0.0, close_up_height(screen))
   size = screen - corner
-  radius = max(pose.reach, ordered_radius(order))
+  radius = max(pose.reach, hatbox.radius_for(order.box_width))
   (left, right) = (if size.x < size.y * 1.3 { 340.0 } else { 720.0 }, spindle_x + radius + 30.0)
   below = max(pose.depth + radius + 40.0, 200.0 + radius * 0.7)
 
   // On a low screen, the roll needs some pixels over it for the overview, or the roller for the
   // tag.
   roll_top = max(pose.reach - pose.depth, 0.0)
-  (rise, headroom) = if has_overview(screen) {
-    (roll_top, max(under_overview - corner.y, 0.0))
+  (rise, headroom) = if overview.fits(screen) {
+    (roll_top, max(overview.bottom + 4.0 - corner.y, 0.0))
   } else {
     (max(roll_top, guides.roller_top), 24.0)
   }
@@ -68,13 +64,13 @@ pub fn draw(pen: Pen, size: Point, scene: Scene) {
   draw_production_line(pen, scene, camera)
   taken = close_up_height(size)
   if taken > 0.0 {
-    draw_close_up(pen, scene, xy(12.0, 68.0), xy(size.x - 24.0, taken - 68.0))
+    // The close-up hangs below the overview, and is as wide.
+    corner = xy(overview.margin, overview.bottom + 10.0)
+    draw_close_up(pen, scene, corner, xy(size.x - 2.0 * overview.margin, taken - corner.y))
   }
 
-  width = if taken > 0.0 { size.x - 48.0 } else { min(size.x * 0.3, 400.0) }
-  corner = xy(size.x - width - 36.0, 12.0)
-  if has_overview(size) {
-    guides.draw_overview(pen, scene.job, scene.order.lumps, scene.pose, corner, width)
+  if overview.fits(size) {
+    overview.draw(pen, size, scene.job, scene.order.lumps, scene.pose, is_full_width: taken > 0.0)
   }
 
   // On a small screen the overview can reach the tag and the pin, which matter more.
@@ -131,13 +127,11 @@ fn draw_guides(pen: Pen, scene: Scene, camera: Camera) {
   })
 }
 
-fn ordered_radius(order: Order) -> F64 { F64(order.box_width) * 5.0 }
-
 // A ring round the spindle shows the box that was ordered.
 fn draw_ordered_box(pen: Pen, scene: Scene, text_size: F64) {
   claim paint.tag(text: "{scene.order.box_width} cm box") called
 
-  (center, radius) = (scene.pose.spindle(), ordered_radius(scene.order))
+  (center, radius) = (scene.pose.spindle(), hatbox.radius_for(scene.order.box_width))
   color = if scene.pose.reach <= radius { paint.gold } else { guides.warning }
   paint.disc(pen, center, radius, "rgb(8 20 26 / 0.35)")
   paint.dashed(pen, 14.0, () => paint.outline(pen, color, 3.5))

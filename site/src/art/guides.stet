@@ -2,13 +2,12 @@
 import browser
 import ../forecast { Footing, Landing }
 import ../job { Job }
-import ../mattress { Lump }
 import ../roll { Roll }
 import ./feed { belt_end, roller_radius }
 import ./paint { Pen }
 import ./point { Point, ease, millimeters, xy }
 import ./pose { Pose }
-import ./ribbon { Slice }
+import ./ribbon
 
 const caution = "#ffe55c"
 pub const warning = "#ff8787"
@@ -100,24 +99,4 @@ pub fn draw_highest_side(pen: Pen, wound: Roll, pose: Pose, text_size: F64) {
     paint.line(pen, [pose.spindle(), tip], color, width * text_size)
     paint.ring(pen, tip, 26.0, color, width * text_size)
   }
-}
-
-// The whole mattress in miniature, with a mark for the roller. What has passed it is dimmed.
-pub fn draw_overview(pen: Pen, job: Job, lumps: [Lump], pose: Pose, corner: Point, width: F64) {
-  scale = width / (F64(job.sections.size) * 10.0)
-  slices = List.filled_by(job.sections.size, i => {
-    under = xy(F64(job.sections.size - i) * 10.0, 0.0)
-    height = millimeters(job.sections[i].height) * 0.15 / scale
-    Slice { along: F64(i), under, over: under - xy(0.0, height), is_dented: job.is_dented(i) }
-  })
-
-  paint.block(pen, corner, xy(width + 24.0, 46.0), paint.ink, rounding: 10.0)
-  foot = corner + xy(12.0, 36.0)
-  paint.placed(pen, foot, scale, 0.0, () => ribbon.draw(pen, slices, lumps))
-  x = width * (1.0 - pose.along / F64(job.sections.size)).clamp(0.0, 1.0)
-  paint.faded(pen, 0.55, () => {
-    paint.block(pen, foot + xy(x, -30.0), xy(width - x + 2.0, 32.0), paint.ink)
-  })
-
-  paint.line(pen, [foot + xy(x, -29.0), foot + xy(x, 3.0)], paint.gold, 3.0)
 }

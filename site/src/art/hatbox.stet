@@ -1,10 +1,14 @@
 // The round box, from above and from the side. Its radius is 1, so the caller scales it.
 import browser
+import ../units { cm }
 import ./paint { Pen, cream, gold, ink }
-import ./point { Point, xy }
+import ./point { Point, millimeters, xy }
 
 const stripe = "#f06f5a"
 const pale_stripe = "#ffd9cc"
+
+// A box is known by its width in centimeters, and is drawn by its radius in millimeters.
+pub fn radius_for(box_width: Int) -> F64 { millimeters(box_width * cm) / 2.0 }
 
 // From above, the wall stands outside the radius, so all of that is room for the roll.
 pub fn draw_open(pen: Pen) {

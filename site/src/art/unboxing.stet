@@ -104,7 +104,7 @@ fn draw_dent_marks(pen: Pen, scene: Scene, bedroom: Room) {
 fn box_place(bedroom: Room) -> Point { xy(bedroom.bed_left * 0.48, floor) }
 
 fn box_radius(scene: Scene, bedroom: Room) -> F64 {
-  F64(scene.delivery.box_width) * 5.0 * scale_of(scene, bedroom)
+  hatbox.radius_for(scene.delivery.box_width) * scale_of(scene, bedroom)
 }
 
 // The roll jumps out of the box, and then runs along the bed and dwindles.
