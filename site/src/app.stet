@@ -1,5 +1,6 @@
 // The page: its layout and its keys.
 import icons { Icon }
+import ./belt
 import ./clicks
 import ./controls { Controls, Pressable }
 import ./findings { Findings }
@@ -76,8 +77,8 @@ fn key_down(event: KeyEvent) {
 fn moment_for(key: Str) -> Int? {
   last = (try game.opened).steps.size
   match key {
-    "ArrowLeft" | "ArrowDown" => max(game.job.position - 1, 0)
-    "ArrowRight" | "ArrowUp" => min(game.job.position + 1, last)
+    "ArrowLeft" | "ArrowDown" => max(belt.job.position - 1, 0)
+    "ArrowRight" | "ArrowUp" => min(belt.job.position + 1, last)
     "Home" => 0
     "End" => last
     else => none

@@ -1,4 +1,6 @@
 // The bar under the picture, with the big button and the gauges.
+import ./belt
+import ./button
 import ./clicks
 import ./game
 import ./roller
@@ -50,7 +52,7 @@ pub view Controls() {
       <HeatGauge/>
       <div class="replay-buttons">
         <button on.click={game.close_replay()}>"Back"</button>
-        <button class="primary" disabled={game.job.is_finished()} on.click={take_over()}>
+        <button class="primary" disabled={belt.job.is_finished()} on.click={take_over()}>
           "Take over"
         </button>
       </div>
@@ -92,8 +94,8 @@ view WhatNext() {
 }
 
 view HeatGauge() {
-  live heat = game.job.roller.heat
-  live is_overheated = game.job.roller.is_overheated
+  live heat = belt.job.roller.heat
+  live is_overheated = belt.job.roller.is_overheated
 
   <div class="heat" class.bad={@is_overheated}>
     <span>
@@ -110,22 +112,22 @@ view SqueezeButton() {
     id="squeeze"
     type="button"
     class="plain"
-    class.down={game.is_held}
-    class.hot={game.job.roller.is_overheated}
+    class.down={button.is_held}
+    class.hot={belt.job.roller.is_overheated}
     on.keydown.enter={if not event.repeat { game.hold(:key("Enter")) }}
   >
     match game.phase {
       :ready => "Hold to start"
       :paused => "Hold to carry on"
-      :winding if game.job.position >= game.order.length => "Winding up…"
-      :winding if game.job.roller.is_overheated => "Cooling…"
+      :winding if belt.job.position >= game.order.length => "Winding up…"
+      :winding if belt.job.roller.is_overheated => "Cooling…"
       else => "Hold to squeeze"
     }
   </button>
 }
 
 view Figures() {
-  live dents = game.job.dent_count()
+  live dents = belt.job.dent_count()
 
   <dl class="figures">
     <div>

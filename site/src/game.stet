@@ -1,10 +1,11 @@
 // The state of the game, and what the player can do to it.
 import storage
 import ./art/boxing
-import ./art/pose { Pose }
 import ./art/unboxing
+import ./belt
 import ./bests { Bests, Score }
 import ./boxes
+import ./button { Holder }
 import ./delivery { Delivery }
 import ./forecast { Forecast }
 import ./orders { Order }
@@ -24,9 +25,6 @@ pub type Phase =
   | replay_stopped
   | replay_running
 
-// Several things can hold the button at once, and it's down until the last of them lets go.
-pub type Holder = key(name: Text) | pointer(id: Int)
-
 pub var order_number = 0
 
 // The order as the player left it on its ticket, and the order that's on show. They can differ,
@@ -36,13 +34,10 @@ pub var order = orders.book[0]
 
 pub var phase = Phase.ready
 
-// The play that's on show. In a replay, it goes as far as the moment that's on show.
-var current = Play(orders.book[0].sections())
-pub live job = @current.job
-pub live box_width = boxes.smallest_for(@job.roll)
-pub live forecast = Forecast(@job, @order.lumps)
+pub live box_width = boxes.smallest_for(belt.job.roll)
+pub live forecast = Forecast(belt.job, @order.lumps)
 
-pub live sent: Delivery? = if @job.is_finished() { Delivery(@job) } else { none }
+pub live sent: Delivery? = if belt.job.is_finished() { Delivery(belt.job) } else { none }
 pub live review = @sent.map(it => delivery.review(it.box_width, @order.box_width, it.dent_count))
 
 live saved_bests = storage.slot("bests", Bests {}, from_text: bests.from_saved)
@@ -67,33 +62,14 @@ pub fn stars_shown_for(wanted: Order) -> Int {
   best_for(wanted)?.stars else 0
 }
 
-var holders = Set<Holder>()
-pub live is_held = not @holders.is_empty()
-
-// A tap that's over before the next tick still counts for that tick.
-var was_tapped = false
-
-// How much of a tick has passed since the last one, and where things were before it.
-var tick_share = 0.0
-var last_pose = Pose(@job)
-live next_pose = Pose(@job)
-
 // How long the scene that follows the winding has been playing.
 pub var scene_seconds = 0.0
 
-pub fn pose() -> Pose { @last_pose.toward(@next_pose, @tick_share) }
-
 // Shows a play just as it stands, with the button up and nothing left over from the last one.
 fn show(take shown: Play, next: Phase) {
-  @current = shown
+  belt.load(shown)
   @phase = next
-  settle()
-  let_go()
-}
-
-fn settle() {
-  @last_pose = @next_pose
-  @tick_share = 0.0
+  button.let_go()
 }
 
 pub fn start_order(number: Int) {
@@ -105,9 +81,11 @@ pub fn turn_around() {
   // Turning never starts the belt, and leaves a play that has begun just as it was.
   claim @phase == old @phase
   claim if old @phase == :ready {
-    @order == (old @on_ticket).turned() and @current.job.sections == @order.sections()
+    @order == (old @on_ticket).turned() and belt.current.job.sections == @order.sections()
   } else {
-    @order == old @order and @on_ticket == old @on_ticket and identical(@current, old @current)
+    @order == old @order
+      and @on_ticket == old @on_ticket
+      and identical(belt.current, old belt.current)
   }
 
   if @phase == :ready { show_ticket(@on_ticket.turned()) }
@@ -137,23 +115,17 @@ live is_delivering = @phase is :boxing | :opening
 pub fn hold(holder: Holder) {
   if not @is_on_belt { return }
   sound.wake()
-  @holders.add(holder)
-  @was_tapped = true
+  button.hold(holder)
   @phase = :winding
 }
 
 pub fn release(holder: Holder) {
-  @holders.swap_remove(holder)
+  button.release(holder)
   sound.resume()
 }
 
-fn let_go() {
-  @holders = Set<Holder>()
-  @was_tapped = false
-}
-
 fn pause() {
-  let_go()
+  button.let_go()
   match @phase {
     :winding => @phase = :paused
     :replay_running => stop_replay()
@@ -163,7 +135,7 @@ fn pause() {
 
 pub live is_running = @phase is :winding | :replay_running
 pub live is_paused = @phase is :paused | :replay_stopped
-pub live can_carry_on = @is_paused and not @job.is_finished()
+pub live can_carry_on = @is_paused and not belt.job.is_finished()
 
 pub fn toggle_pause() {
   if not @can_carry_on { return pause() }
@@ -182,7 +154,7 @@ fn open_replay(whole: Play) {
   go_to(0)
 }
 
-pub fn replay_reviewed() { open_replay(@current) }
+pub fn replay_reviewed() { open_replay(belt.current) }
 
 pub fn replay_best() {
   best = @best_play else return
@@ -194,15 +166,14 @@ pub fn go_to(moment: Int) {
   if @opened is some(replay) { show(replay.whole.at(moment), :replay_stopped) }
 }
 
-// The picture lags up to a step behind while it runs, so this brings it up to the moment.
 fn stop_replay() {
   @phase = :replay_stopped
-  settle()
+  belt.settle()
 }
 
 pub fn take_over() {
-  if @job.is_finished() { panic("there's nothing left to take over") }
-  @takeover = @current
+  if belt.job.is_finished() { panic("there's nothing left to take over") }
+  @takeover = belt.current
   restart()
 }
 
@@ -255,24 +226,12 @@ pub fn show_review() {
 }
 
 fn run_belt(seconds: F64) {
-  @tick_share += seconds * F64(@order.sections_per_second)
-  while @tick_share >= 1.0 and @is_running {
-    @tick_share -= 1.0
-    tick()
-  }
-}
-
-fn tick() {
-  @last_pose = @next_pose
-  roller_before = @job.roller
-  @current.step(match @opened {
-    some(replay) if @is_replaying => replay.whole.presses[@job.position]
-    else => @is_held or @was_tapped
+  belt.run(seconds * F64(@order.sections_per_second), moment => match @opened {
+    some(replay) if @is_replaying => replay.whole.presses[moment]
+    else => button.take_press()
   })
 
-  soundtrack.after_tick(@job, roller_before)
-  @was_tapped = false
-  if not @job.is_finished() { return }
+  if not belt.job.is_finished() { return }
   if @is_replaying { stop_replay() } else { finish() }
 }
 
@@ -280,8 +239,7 @@ fn finish() {
   // A replay that reaches its end isn't boxed or saved again.
   proved require @phase is not (:replay_stopped | :replay_running)
 
-  let_go()
-  @last_pose = @next_pose
+  button.let_go()
   @earlier_stars = stars_shown_for(@order)
   begin_scene(:boxing)
   if @is_practice { @is_new_best = false } else { save_score() }
@@ -292,7 +250,7 @@ fn save_score() {
   // Practice is never saved.
   proved require @takeover is none
 
-  (wanted, finished) = (@order, @current)
+  (wanted, finished) = (@order, belt.current)
   (customer, score) = (wanted.customer.name, Score(wanted, finished.job))
   (earlier, has_beaten) = @saved_bests.change(it => {
     before: Score? = it.scores.get(customer)

@@ -6,6 +6,7 @@ import ./art/factory
 import ./art/paint { Pen }
 import ./art/point { Point, xy }
 import ./art/unboxing
+import ./belt
 import ./boxes
 import ./game
 
@@ -38,9 +39,9 @@ fn animate(canvas: HTMLCanvasElement) {
 fn draw(pen: Pen, size: Point, seconds: F64) {
   scene = factory.Scene {
     order: game.order,
-    job: game.job,
+    job: belt.job,
     forecast: game.forecast,
-    pose: game.pose(),
+    pose: belt.pose(),
     seconds,
   }
 
@@ -57,7 +58,7 @@ fn draw_bedroom(pen: Pen, size: Point) {
   mood = mood_for(review.stars)
   unboxing.draw(pen, size, unboxing.Scene {
     order: game.order,
-    job: game.job,
+    job: belt.job,
     delivery,
     mood,
     seconds: game.scene_seconds,

@@ -1,11 +1,12 @@
 // A replay's slider, on a track that shows what happened at each step.
+import ./belt
 import ./clicks
 import ./game
 import ./replay { Replay }
 
 pub view Timeline(replay: Replay) {
   live last = replay.steps.size
-  live label = "Step {game.job.position} of {@last}"
+  live label = "Step {belt.job.position} of {@last}"
 
   // The slider moves as a finger comes down, and may appear under the second half of a double tap.
   var is_second_press = false
@@ -29,7 +30,7 @@ pub view Timeline(replay: Replay) {
         aria-valuetext={@label}
         min="0"
         max={@last}
-        value={game.job.position}
+        value={belt.job.position}
         autofocus
         on.pointerdown={@is_second_press = clicks.is_second_press(event)}
         on.touchstart={if @is_second_press { event.prevent_default() }}
