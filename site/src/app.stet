@@ -43,7 +43,7 @@ view Page() {
     </div>
     if game.is_replaying and game.opened is some(replay) { <Findings replay={replay}/> }
     <Controls/>
-    if game.shows_help { <Help on.close={game.close_help()}/> }
+    if help.is_open { <Help/> }
   </main>
 }
 
@@ -93,7 +93,7 @@ fn key_up(event: KeyEvent) {
 // Except at the review, Space is the roller's wherever the focus is, and doesn't press other
 // buttons.
 fn is_for_roller(event: KeyEvent) -> Bool {
-  event.key == " " and game.phase != :reviewed and not game.shows_help
+  event.key == " " and game.phase != :reviewed and not help.is_open
 }
 
 // A double click on Pause doesn't carry on again.
@@ -121,7 +121,7 @@ view Toolbar() {
     >
       <Icon name={if sound.is_muted { icons.volume_x } else { icons.volume_2 }}/>
     </button>
-    <button class="ghost icon" aria-label="How to play" on.click={game.open_help()}>
+    <button class="ghost icon" aria-label="How to play" on.click={help.open()}>
       <Icon name={icons.circle_question_mark}/>
     </button>
   </div>

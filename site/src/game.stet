@@ -1,17 +1,15 @@
 // The state of the game, and what the player can do to it.
-import storage
 import ./art/boxing
 import ./art/unboxing
 import ./belt
-import ./bests { Bests, Score }
 import ./boxes
 import ./button { Holder }
 import ./delivery { Delivery }
 import ./forecast { Forecast }
 import ./orders { Order }
 import ./play { Play }
-import ./recordings { Recorded, Recordings }
 import ./replay { Replay }
+import ./saving
 import ./sound
 import ./soundtrack
 
@@ -40,18 +38,10 @@ pub live forecast = Forecast(belt.job, @order.lumps)
 pub live sent: Delivery? = if belt.job.is_finished() { Delivery(belt.job) } else { none }
 pub live review = @sent.map(it => delivery.review(it.box_width, @order.box_width, it.dent_count))
 
-live saved_bests = storage.slot("bests", Bests {}, from_text: bests.from_saved)
-live saved_recordings = storage.slot("recordings", Recordings {}, from_text: recordings.from_saved)
-
 // Whether the mattress that was just finished beat an earlier one.
 pub var is_new_best = false
 
-pub fn best_for(wanted: Order) -> Score? { @saved_bests.value.scores.get(wanted.customer.name) }
-
-pub live best_play: Recorded? = match best_for(@order) {
-  some(best) => @saved_recordings.value.play_for(@order, best)
-  none => none
-}
+pub live best_play = saving.best_play_for(@order)
 
 // The stars that this customer had before the mattress that was just finished.
 var earlier_stars = 0
@@ -59,7 +49,7 @@ var earlier_stars = 0
 // A new score is saved before the review, and its stars would give that away.
 pub fn stars_shown_for(wanted: Order) -> Int {
   if @is_delivering and wanted.customer == @order.customer { return @earlier_stars }
-  best_for(wanted)?.stars else 0
+  saving.best_for(wanted)?.stars else 0
 }
 
 // How long the scene that follows the winding has been playing.
@@ -109,7 +99,7 @@ pub fn restart() {
 pub live next_order = orders.book.get(@order_number + 1)
 
 pub live is_on_belt = @phase is :ready | :winding | :paused
-live is_delivering = @phase is :boxing | :opening
+pub live is_delivering = @phase is :boxing | :opening
 
 // Pressing also starts the belt, or starts it again.
 pub fn hold(holder: Holder) {
@@ -124,7 +114,7 @@ pub fn release(holder: Holder) {
   sound.resume()
 }
 
-fn pause() {
+pub fn pause() {
   button.let_go()
   match @phase {
     :winding => @phase = :paused
@@ -182,15 +172,6 @@ pub fn close_replay() {
   if @opened is some(replay) { show(replay.whole, :reviewed) }
 }
 
-pub var shows_help = false
-
-pub fn open_help() {
-  pause()
-  @shows_help = true
-}
-
-pub fn close_help() { @shows_help = false }
-
 // A key that's let go in another window is never reported, and nobody is watching the belt either.
 task pause_when_away {
   loop {
@@ -200,7 +181,6 @@ task pause_when_away {
 }
 
 pub fn advance(seconds: F64) {
-  if @shows_help and @is_delivering { return }
   before = @scene_seconds
   @scene_seconds += seconds
   match @phase {
@@ -250,13 +230,5 @@ fn save_score() {
   // Practice is never saved.
   proved require @takeover is none
 
-  (wanted, finished) = (@order, belt.current)
-  (customer, score) = (wanted.customer.name, Score(wanted, finished.job))
-  (earlier, has_beaten) = @saved_bests.change(it => {
-    before: Score? = it.scores.get(customer)
-    (before, it.record(customer, score))
-  })
-
-  @saved_recordings.change(it => it.record(wanted, finished, earlier))
-  @is_new_best = has_beaten
+  @is_new_best = saving.record(@order, belt.current)
 }

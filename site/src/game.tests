@@ -5,6 +5,7 @@ import ./customers { clive, ember, gloria, marmalade, monty }
 import ./job { Job }
 import ./player { ShownReview, heat, open_game, text }
 import ./plays
+import ./bests
 
 with test_tabs
 
@@ -37,12 +38,12 @@ fn play_to_review(tab: BrowserTab, wanted: Order, beats: Str) -> ShownReview {
 
 // Each score is a customer, the stars, the box's width and the dent count.
 fn as_saved(scores: [(Str, Int, Int, Int)]) -> Text {
-  json.encode(Bests {
+  json.encode(bests.Bests {
     scores: Map.of(
       scores,
       ((name, stars, box_width, dent_count)) => (
         Text(name),
-        Score { stars, box_width, dent_count },
+        bests.Score { stars, box_width, dent_count },
       ),
     ),
   })

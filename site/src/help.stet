@@ -1,6 +1,20 @@
 // How to play.
 import widgets/dialog
+import ./game
 import ./mattress { Stuffing }
+
+pub var is_open = false
+
+// The help pauses the belt or a replay, which stay paused when it closes.
+pub fn open() {
+  game.pause()
+  @is_open = true
+}
+
+fn close() { @is_open = false }
+
+// The boxing and the opening can't be paused, so they only wait while it's open.
+pub live holds_scene = @is_open and game.is_delivering
 
 table advice(stuffing: Stuffing) -> Str {
   :foam    => "squeezes very thin, and slowly swells again."
@@ -10,8 +24,8 @@ table advice(stuffing: Stuffing) -> Str {
   :pea     => "hardly squashes, and scorches the roller. Just steer it."
 }
 
-pub view Help(on.close) {
-  <dialog.Dialog class="help" aria-label="How to play" on.close={on.close()}>
+pub view Help() {
+  <dialog.Dialog class="help" aria-label="How to play" on.close={close()}>
     <h2>"How to play"</h2>
     <ol>
       <li>
@@ -58,7 +72,7 @@ pub view Help(on.close) {
       <span class="muted">
         <kbd>"Space"</kbd>" squeeze  "<kbd>"P"</kbd>" pause  "<kbd>"R"</kbd>" start over"
       </span>
-      <button class="primary" on.click={on.close()}>"Got it"</button>
+      <button class="primary" on.click={close()}>"Got it"</button>
     </footer>
   </dialog.Dialog>
 }

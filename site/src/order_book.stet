@@ -4,6 +4,7 @@ import ./game
 import ./marks { Marks }
 import ./orders { Customer }
 import ./review_card { StarRow }
+import ./saving
 
 table portrait(customer: Customer) -> Str {
   :dachshund => "🐕"
@@ -47,7 +48,7 @@ pub view Ticket() {
       </button>
     </div>
     <Marks/>
-    if game.best_for(@order) is some(best) {
+    if saving.best_for(@order) is some(best) {
       <div class="hint">
         <p class="best">
           "Your best: {best.stars.with_noun("star", "stars")}, for {boxes.with_article(best.box_width)} box with {best.dent_count} cm dented."

@@ -9,6 +9,7 @@ import ./art/unboxing
 import ./belt
 import ./boxes
 import ./game
+import ./help
 
 live description = match (game.phase, game.forecast.landing) {
   (:boxing, _) =>
@@ -30,7 +31,7 @@ fn animate(canvas: HTMLCanvasElement) {
     now = await Window.next_frame()
 
     // After a stall, the belt carries on from where it was, and doesn't leap ahead.
-    game.advance(min(now - last_frame, 100.0) / 1000.0)
+    if not help.holds_scene { game.advance(min(now - last_frame, 100.0) / 1000.0) }
     last_frame = now
     draw(pen, fit(canvas, pen), now / 1000.0)
   }
