@@ -41,7 +41,7 @@ view Page() {
       // The ticket and the review carry their own marks.
       if game.phase is not (:ready | :reviewed) { <div class="marks"><Marks/></div> }
     </div>
-    if game.is_replaying and game.opened is some(replay) { <Findings replay={replay}/> }
+    if game.replay is some(replay) { <Findings replay={replay}/> }
     <Controls/>
     if help.is_open { <Help/> }
   </main>
@@ -55,7 +55,7 @@ fn key_down(event: KeyEvent) {
     event.prevent_default()
   }
 
-  if game.is_replaying and moment_for(event.key) is some(moment) {
+  if moment_for(event.key) is some(moment) {
     event.prevent_default()
     game.go_to(moment)
   }
@@ -73,9 +73,9 @@ fn key_down(event: KeyEvent) {
   }
 }
 
-// The slider's keys work wherever the focus is, such as on a finding that was just chosen.
+// In a replay, the slider's keys work wherever the focus is, such as on a finding.
 fn moment_for(key: Str) -> Int? {
-  last = (try game.opened).steps.size
+  last = (try game.replay).steps.size
   match key {
     "ArrowLeft" | "ArrowDown" => max(belt.job.position - 1, 0)
     "ArrowRight" | "ArrowUp" => min(belt.job.position + 1, last)

@@ -46,7 +46,7 @@ pub view Controls() {
       <Pressable class="big-button"><SqueezeButton/></Pressable>
       <Figures/>
     </footer>
-  } else if game.is_replaying and game.opened is some(replay) {
+  } else if game.replay is some(replay) {
     <footer class="controls replay-bar">
       <Timeline replay={replay}/>
       <HeatGauge/>
@@ -83,11 +83,7 @@ view WhatNext() {
     "Try again"
   </button>
   if game.next_order is some(next) {
-    <button
-      class.primary={@moves_on}
-      autofocus={@moves_on}
-      on.click={game.start_order(game.order_number + 1)}
-    >
+    <button class.primary={@moves_on} autofocus={@moves_on} on.click={game.show_ticket(next)}>
       "Next: {next.name}"
     </button>
   }

@@ -5,7 +5,7 @@ import ./customers { clive, ember, gloria, marmalade, monty }
 import ./job { Job }
 import ./player { ShownReview, heat, open_game, text }
 import ./plays
-import ./bests
+import ./bests { Bests, Score }
 
 with test_tabs
 
@@ -38,12 +38,12 @@ fn play_to_review(tab: BrowserTab, wanted: Order, beats: Str) -> ShownReview {
 
 // Each score is a customer, the stars, the box's width and the dent count.
 fn as_saved(scores: [(Str, Int, Int, Int)]) -> Text {
-  json.encode(bests.Bests {
+  json.encode(Bests {
     scores: Map.of(
       scores,
       ((name, stars, box_width, dent_count)) => (
         Text(name),
-        bests.Score { stars, box_width, dent_count },
+        Score { stars, box_width, dent_count },
       ),
     ),
   })

@@ -17,12 +17,12 @@ table portrait(customer: Customer) -> Str {
 
 pub view OrderBook() {
   <nav class="order-book" aria-label="Orders">
-    for number, order in orders.book key number {
+    for order in orders.book key order.customer {
       <button
         class="plain"
         aria-label={order.name}
-        aria-current={number == game.order_number}
-        on.click={game.start_order(number)}
+        aria-current={order.customer == game.order.customer}
+        on.click={game.show_ticket(order)}
       >
         <span class="portrait">{portrait(order.customer)}</span>
         <span class="name">{order.name}</span>

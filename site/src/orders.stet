@@ -43,6 +43,12 @@ pub proof fn turns_back(order: Order) {
   }
 }
 
+// The next customer's order, or none after the last.
+pub fn next_after(order: Order) -> Order? {
+  number = try book.find_where(it => it.customer == order.customer)
+  book.get(number + 1)
+}
+
 fn lump(stuffing: mattress.Stuffing, middle: Int) -> Lump { Lump { stuffing, middle } }
 
 pub const book: List<Order> = [

@@ -47,7 +47,7 @@ fn draw(pen: Pen, size: Point, seconds: F64) {
   }
 
   match game.phase {
-    :ready | :winding | :paused | :replay_stopped | :replay_running =>
+    :ready | :winding | :paused | :replay_stopped(_) | :replay_running(_) =>
       factory.draw(pen, size, scene)
     :boxing => boxing.draw(pen, size, scene, game.scene_seconds)
     :opening | :reviewed => draw_bedroom(pen, size)
