@@ -1,8 +1,8 @@
 // The page: its layout and its keys.
 import icons { Icon }
 import ./belt
-import ./clicks
-import ./controls { Controls, Pressable }
+import ./controls { Controls }
+import ./double_click { PauseButton, Pressable }
 import ./findings { Findings }
 import ./game
 import ./help { Help }
@@ -19,7 +19,7 @@ claim never uses game.save_score except [game.finish]
 view Page() {
   <main
     class="game dark"
-    on.mount={clicks.watch()}
+    on.mount={double_click.watch()}
     on.keydown={key_down(event)}
     on.keyup={key_up(event)}
   >
@@ -96,21 +96,15 @@ fn is_for_roller(event: KeyEvent) -> Bool {
   event.key == " " and game.phase != :reviewed and not help.is_open
 }
 
-// A double click on Pause doesn't carry on again.
-fn click_pause(event: PointerEvent) {
-  if game.is_running or not clicks.is_second_click(event) { game.toggle_pause() }
-}
-
 view Toolbar() {
   <div class="toolbar">
-    <button
+    <PauseButton
       class="ghost icon"
       aria-label={if game.is_paused { "Carry on" } else { "Pause" }}
       disabled={not (game.is_running or game.can_carry_on)}
-      on.click={click_pause(event)}
     >
       <Icon name={if game.is_paused { icons.play } else { icons.pause }}/>
-    </button>
+    </PauseButton>
     <button class="ghost icon" aria-label="Start over" on.click={game.restart()}>
       <Icon name={icons.rotate_ccw}/>
     </button>

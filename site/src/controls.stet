@@ -1,43 +1,10 @@
 // The bar under the picture, with the big button and the gauges.
 import ./belt
 import ./button
-import ./clicks
+import ./double_click { Pressable }
 import ./game
 import ./roller
 import ./timeline { Timeline }
-
-// Anything inside this acts as the button, for a mouse or a finger.
-pub view Pressable(children: view(), ...div) {
-  // To start the belt, a mouse waits for the mousedown that comes next, which counts its clicks.
-  var waiting_mouse: Int? = none
-
-  fn pointer_down(event: PointerEvent) {
-    @waiting_mouse = if game.is_running or event.touch or event.pen { none } else { event.id }
-    if @waiting_mouse is none { press(event, event.id) }
-  }
-
-  <div
-    role="presentation"
-    on.pointerdown={pointer_down(event)}
-    on.mousedown={if @waiting_mouse.take() is some(id) { press(event, id) }}
-    // Having this handler makes the element follow a pointer that leaves it while it's down.
-    on.pointermove={}
-    on.pointerup={game.release(:pointer(event.id))}
-    on.pointercancel={game.release(:pointer(event.id))}
-    // A press here is never the first half of a double click, so quick taps all count.
-    on.click={clicks.forget()}
-    on.contextmenu.prevent={}
-    ...
-  >
-    children()
-  </div>
-}
-
-// The second half of a double click never starts the belt.
-fn press(event: PointerEvent, id: Int) {
-  is_unmeant = clicks.is_second_press(event) and not game.is_running
-  if event.button == 0 and not is_unmeant { game.hold(:pointer(id)) }
-}
 
 pub view Controls() {
   if game.is_on_belt {

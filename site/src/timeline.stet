@@ -1,15 +1,12 @@
 // A replay's slider, on a track that shows what happened at each step.
 import ./belt
-import ./clicks
+import ./double_click { Slider }
 import ./game
 import ./replay { Replay }
 
 pub view Timeline(replay: Replay) {
   live last = replay.steps.size
   live label = "Step {belt.job.position} of {@last}"
-
-  // The slider moves as a finger comes down, and may appear under the second half of a double tap.
-  var is_second_press = false
 
   <div class="timeline">
     <b id="step">{@label}</b>
@@ -24,18 +21,14 @@ pub view Timeline(replay: Replay) {
         <Lane class="dented" row={1} marks={replay.steps.map(step => step.has_dented)}/>
         <Lane class="overheated" row={2} marks={replay.steps.map(step => step.is_overheated)}/>
       </svg>
-      <input
-        type="range"
+      <Slider
         aria-label="Moment"
         aria-valuetext={@label}
         min="0"
         max={@last}
-        value={belt.job.position}
+        position={belt.job.position}
         autofocus
-        on.pointerdown={@is_second_press = clicks.is_second_press(event)}
-        on.touchstart={if @is_second_press { event.prevent_default() }}
-        on.click={clicks.forget()}
-        on.input={game.go_to(value)}
+        on.move={game.go_to(value)}
       />
     </div>
   </div>
