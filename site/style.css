@@ -90,8 +90,8 @@ h1 { margin: 0; font-size: 1.35rem; line-height: 1 }
 }
 
 .ticket .task { font-weight: 700; line-height: 1.2 }
-.ticket .hint { padding-top: 0.5rem; border-top: 2px dashed #d9c9a3; font-size: 0.9rem }
-.ticket .feed, .ticket .hint:has(button) { display: flex; align-items: center; justify-content: space-between; gap: 0.4rem }
+.ticket :is(.advice, .saved-best) { padding-top: 0.5rem; border-top: 2px dashed #d9c9a3; font-size: 0.9rem }
+.ticket .feed, .ticket.offers-replay .saved-best { display: flex; align-items: center; justify-content: space-between; gap: 0.4rem }
 .ticket button { flex: 0 0 5rem; padding: 0.2rem; font-size: 0.8rem; line-height: 1.2; white-space: normal; pointer-events: auto }
 .ticket .feed button { color: var(--ink); background: #e6d8b8; border-color: #b9a87f }
 .ticket .feed [aria-pressed="true"] { background: var(--sky) }
@@ -216,8 +216,8 @@ h1 { margin: 0; font-size: 1.35rem; line-height: 1 }
 
 /* A replay */
 
-.game:has(.findings) { grid-template-rows: auto minmax(0, 1fr) auto auto }
-.game:has(.findings) .picture { cursor: default }
+.game.replaying { grid-template-rows: auto minmax(0, 1fr) auto auto }
+.game.replaying .picture { cursor: default }
 
 .findings { display: flex; flex-wrap: wrap; align-items: center; gap: 0.2rem; padding: 0.3rem 0.5rem 0; font-size: 0.75rem }
 .findings :is(h2, h3, p) { margin: 0; font: inherit; color: var(--mist) }
@@ -226,7 +226,7 @@ h1 { margin: 0; font-size: 1.35rem; line-height: 1 }
 
 /* A wide window has room for the findings beside the picture. */
 @media (width >= 540px) and (orientation: landscape) {
-  .game:has(.findings) { grid-template: auto minmax(0, 1fr) auto / minmax(0, 1fr) auto }
+  .game.replaying { grid-template: auto minmax(0, 1fr) auto / minmax(0, 1fr) auto }
   .game > :is(header, footer) { grid-column: 1 / -1 }
   .findings { flex-flow: column; align-items: stretch; gap: 2px; overflow-y: auto; padding-block: 0 }
   .findings button { flex: none }
@@ -345,18 +345,18 @@ h1 { margin: 0; font-size: 1.35rem; line-height: 1 }
 
 /* On a taller phone, a ticket that offers a replay stays at the top, and ends above the roller. */
 @media (width < 520px) and (720px <= height < 840px) {
-  .ticket:has(.hint button) { gap: 0.2rem; padding: 0.5rem 0.75rem }
-  .ticket:has(.hint button) h2 { font-size: 1.05rem }
-  .ticket .hint:has(button) { padding-top: 0.3rem; font-size: 0.8rem }
+  .ticket.offers-replay { gap: 0.2rem; padding: 0.5rem 0.75rem }
+  .ticket.offers-replay h2 { font-size: 1.05rem }
+  .ticket.offers-replay .saved-best { padding-top: 0.3rem; font-size: 0.8rem }
 }
 
 /* On a small screen the cards are compact, so that the review doesn't cover the bed. */
 @media (height < 33.75em), (width < 760px) and (height < 720px) {
   .paper { gap: 0.1rem; padding: 0.4rem 0.75rem }
-  .paper :is(h2, q, p, b), .ticket .hint { font-size: 0.8rem }
-  .ticket .hint { padding-top: 0.2rem }
-  .ticket:has(.hint button) { top: auto; bottom: 0.25rem; padding-block: 0.3rem }
-  .ticket:has(.hint button) .turned { inset: auto auto calc(100% - 0.3rem) 0.75rem }
+  .paper :is(h2, q, p, b), .ticket :is(.advice, .saved-best) { font-size: 0.8rem }
+  .ticket :is(.advice, .saved-best) { padding-top: 0.2rem }
+  .ticket.offers-replay { top: auto; bottom: 0.25rem; padding-block: 0.3rem }
+  .ticket.offers-replay .turned { inset: auto auto calc(100% - 0.3rem) 0.75rem }
   .ticket button { min-height: 0; padding-block: 0; font-size: 0.75rem }
   .review { top: 0.4rem; width: min(44rem, 100% - 1.5rem); line-height: 1.25 }
   .review header { gap: 0 0.4rem }
@@ -369,7 +369,7 @@ h1 { margin: 0; font-size: 1.35rem; line-height: 1 }
 
 /* A ticket that offers a replay keeps clear of the roller and the spindle, even on the smallest phones. */
 @media (width < 360px), (width < 760px) and (height < 600px) {
-  .ticket:has(.hint button) q { display: none }
+  .ticket.offers-replay q { display: none }
   .ticket p { font-size: 0.75rem; line-height: 1.3 }
 }
 

@@ -19,6 +19,7 @@ claim never uses game.save_score except [game.finish]
 view Page() {
   <main
     class="game dark"
+    class.replaying={game.replay is not none}
     on.mount={double_click.watch()}
     on.keydown={key_down(event)}
     on.keyup={key_up(event)}

@@ -90,7 +90,7 @@ test "a double click on Try again, Back or Next stops at the ticket" {
 // The buttons of each screen that should ignore a second click. Those that are left out are for
 // squeezing, or are undone by a second click without starting anything.
 table Screen | buttons: Str {
-  ticket     | ".ticket .hint button, .order-book [aria-current=true]"
+  ticket     | ".saved-best button, .order-book [aria-current=true]"
   help       | ".help button"
   belt       | ".toolbar button:not([aria-label=Mute])"
   replay     | ".replay-buttons button, .findings button:first-of-type"

@@ -35,8 +35,9 @@ pub view OrderBook() {
 pub view Ticket() {
   live order = game.order
   live meters = (F64(@order.length) / 100.0).to_fixed(1)
+  live offers_replay = game.best_play is not none
 
-  <section class="ticket paper" aria-label="The order">
+  <section class="ticket paper" class.offers-replay={@offers_replay} aria-label="The order">
     <h2>"{@order.name} the {@order.customer.name}"</h2>
     <q>{@order.request}</q>
     <div class="feed">
@@ -49,16 +50,16 @@ pub view Ticket() {
     </div>
     <Marks/>
     if saving.best_for(@order) is some(best) {
-      <div class="hint">
+      <div class="saved-best">
         <p class="best">
           "Your best: {best.stars.with_noun("star", "stars")}, for {boxes.with_article(best.box_width)} box with {best.dent_count} cm dented."
         </p>
-        if game.best_play is not none {
+        if @offers_replay {
           <button class="primary" on.click={game.replay_best()}>"Replay my best"</button>
         }
       </div>
     } else {
-      <p class="hint">
+      <p class="advice">
         "Hold "<kbd>"Space"</kbd>" or the big button to squeeze. Let go before the "
         <b class="limit">"red line"</b>", and keep the lumps from piling up."
       </p>
