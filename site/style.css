@@ -1,3 +1,14 @@
+/*
+Each part of the page has its rules together, followed by what changes in other windows.
+
+A limit in px is about the device. Under 760px wide is a phone, and under 540px high is a phone on
+its side, where the bars are rearranged and the ticket loses its request.
+
+A limit in em is about room for words, so it grows with the browser's text. At the usual 16px,
+33.75em is 540px too. With large text, it gives a laptop the compact cards, marks and findings,
+without the rest of a phone's layout.
+*/
+
 @import "stet/look";
 
 @palette { color: #ffc94d; gray: cool }
@@ -26,6 +37,15 @@ body { margin: 0; background: var(--ink) }
   background: var(--ink);
 }
 
+.bad { color: var(--bad) }
+
+.stars { display: inline-flex; color: rgb(130 140 140 / 0.45) }
+.stars span { display: flex }
+.stars svg { width: 1em; height: 1em; fill: currentColor }
+.stars .earned { color: #f5a800 }
+
+/* The bar above the picture */
+
 .game > header { display: flex; align-items: center; gap: 1rem; padding: 0.5rem 1rem }
 
 /* The title takes two lines where a touch screen's larger buttons need its room. */
@@ -50,9 +70,35 @@ h1 { margin: 0; font-size: 1.35rem; line-height: 1 }
 .order-book .portrait { grid-row: span 2; font-size: 1.5rem }
 .order-book .stars { font-size: 0.65rem }
 
-.bad { color: var(--bad) }
+/* The names give way to the portraits. At 16px, 73.75em is 1180px. */
+@media (width < 73.75em) {
+  .order-book button { grid-template-columns: auto; justify-items: center; padding: 0.1rem 0.3rem 0.35rem }
+  .order-book .portrait { grid-row: auto; font-size: 1.15rem }
+  .order-book .name { display: none }
+  .order-book .stars { font-size: 0.55rem }
+}
 
-/* The picture, and what lies over it */
+@media (width < 760px) {
+  .game > header { flex-wrap: wrap; justify-content: space-between; gap: 0; padding: 0.25rem 0.75rem }
+  h1 { flex: 1; font-size: 1.1rem }
+  .order-book { order: 1; flex-basis: 100%; justify-content: space-between; gap: 0 }
+  .order-book button { flex: 0 1 3.4rem; padding-inline: 0 }
+}
+
+/* A phone on its side has no height to spare. */
+@media (height < 540px) and (width >= 540px) {
+  .game > header { flex-wrap: nowrap; gap: 0.75rem; padding-block: 0 }
+  h1 { flex: initial }
+  .order-book { order: 0; flex-basis: auto; justify-content: center }
+}
+
+/* On a small one, the title gives its room to the buttons. Screen readers still have it. */
+@media (height < 540px) and (540px <= width < 680px) {
+  h1 { position: absolute; clip-path: inset(50%) }
+  .order-book { justify-content: start }
+}
+
+/* The picture, and the marks that lie over it */
 
 .stage { position: relative; overflow: hidden }
 .picture, canvas { position: absolute; inset: 0; width: 100%; height: 100% }
@@ -64,6 +110,32 @@ h1 { margin: 0; font-size: 1.35rem; line-height: 1 }
   -webkit-user-select: none;
   -webkit-tap-highlight-color: transparent;
 }
+
+/* This corner is far from the bars and the roller, and the word is small enough to miss the roll. */
+.notice {
+  position: absolute;
+  inset: auto 0 0 auto;
+  margin: 0;
+  padding: 0.05em 0.35em;
+  border-top-left-radius: 0.5em;
+  font: 700 clamp(0.8rem, 2.1vw, 1.75rem) / 1.15 var(--font-heading);
+  color: var(--ink);
+  background: var(--cream);
+  pointer-events: none;
+}
+
+.new-best, .practice, .turned { padding: 0.1rem 0.6rem; border-radius: 1rem; font-size: 0.8rem; font-weight: 700; background: var(--gold) }
+.practice { color: var(--ink); background: var(--good) }
+.turned { color: var(--ink); background: var(--sky) }
+.marks { position: absolute; inset: auto auto 0.4rem 0.5rem; display: grid; justify-items: start; gap: 0.2rem; pointer-events: none }
+
+/* Smaller marks stay off the roll, and fit in the review's heading. */
+@media (height < 33.75em), (width < 760px) {
+  .new-best, .practice, .turned { padding: 0 0.4rem; font-size: 0.7rem; line-height: 1.3 }
+  .marks { bottom: 0.25rem; left: 0.25rem; gap: 2px }
+}
+
+/* The two cards, which are the ticket and the review */
 
 /* The look's text is larger on a touch screen, where a card has even less room for it. */
 .paper {
@@ -83,6 +155,14 @@ h1 { margin: 0; font-size: 1.35rem; line-height: 1 }
 .paper q { font-style: italic }
 .paper kbd { color: var(--ink); background: #e6d8b8; border-color: #b9a87f }
 
+/* On a small screen they're compact, so that the review doesn't cover the bed. */
+@media (height < 33.75em), (width < 760px) and (height < 720px) {
+  .paper { gap: 0.1rem; padding: 0.4rem 0.75rem }
+  .paper :is(h2, q, p, b) { font-size: 0.8rem }
+}
+
+/* The ticket, which ends in advice for a beginner or in the saved best */
+
 .ticket {
   inset: auto auto 1.25rem 1.25rem;
   width: min(29rem, 100% - 2.5rem);
@@ -91,7 +171,7 @@ h1 { margin: 0; font-size: 1.35rem; line-height: 1 }
 
 .ticket .task { font-weight: 700; line-height: 1.2 }
 .ticket :is(.advice, .saved-best) { padding-top: 0.5rem; border-top: 2px dashed #d9c9a3; font-size: 0.9rem }
-.ticket .feed, .ticket.offers-replay .saved-best { display: flex; align-items: center; justify-content: space-between; gap: 0.4rem }
+.ticket .feed { display: flex; align-items: center; justify-content: space-between; gap: 0.4rem }
 .ticket button { flex: 0 0 5rem; padding: 0.2rem; font-size: 0.8rem; line-height: 1.2; white-space: normal; pointer-events: auto }
 .ticket .feed button { color: var(--ink); background: #e6d8b8; border-color: #b9a87f }
 .ticket .feed [aria-pressed="true"] { background: var(--sky) }
@@ -99,6 +179,49 @@ h1 { margin: 0; font-size: 1.35rem; line-height: 1 }
 /* The mark hangs outside the ticket, so that the button doesn't move when it appears. */
 .ticket .turned { position: absolute; inset: auto auto calc(100% - 0.3rem) 0.75rem }
 .limit { color: #c92a2a }
+
+@media (orientation: portrait) {
+  .ticket { inset: 4.25rem auto auto 0.75rem; width: min(29rem, 100% - 1.5rem) }
+  .ticket .turned { inset: calc(100% - 0.3rem) 0.75rem auto auto }
+}
+
+@media (height < 540px) and (width >= 540px) {
+  .ticket { inset: auto auto 0.4rem 0.5rem; width: min(29rem, 55%) }
+  .ticket q { display: none }
+}
+
+@media (height < 33.75em), (width < 760px) and (height < 720px) {
+  .ticket :is(.advice, .saved-best) { padding-top: 0.2rem; font-size: 0.8rem }
+  .ticket button { min-height: 0; padding-block: 0; font-size: 0.75rem }
+}
+
+@media (width < 360px), (width < 760px) and (height < 600px) {
+  .ticket p { font-size: 0.75rem; line-height: 1.3 }
+}
+
+/* A ticket that offers a replay, which has to keep clear of the roller and the spindle */
+
+.offers-replay .saved-best { display: flex; align-items: center; justify-content: space-between; gap: 0.4rem }
+
+/* On a taller phone it stays at the top, and is tight enough to end above the roller. */
+@media (width < 520px) and (720px <= height < 840px) {
+  .offers-replay { gap: 0.2rem; padding: 0.5rem 0.75rem }
+  .offers-replay h2 { font-size: 1.05rem }
+  .offers-replay .saved-best { padding-top: 0.3rem; font-size: 0.8rem }
+}
+
+/* Where the cards are compact, it goes to the bottom instead, with its mark above it. */
+@media (height < 33.75em), (width < 760px) and (height < 720px) {
+  .offers-replay { top: auto; bottom: 0.25rem; padding-block: 0.3rem }
+  .offers-replay .turned { inset: auto auto calc(100% - 0.3rem) 0.75rem }
+}
+
+/* On the smallest phones, it also leaves out the request. */
+@media (width < 360px), (width < 760px) and (height < 600px) {
+  .offers-replay q { display: none }
+}
+
+/* The review */
 
 .review {
   inset: 1rem 0 auto;
@@ -109,10 +232,6 @@ h1 { margin: 0; font-size: 1.35rem; line-height: 1 }
 
 .review header { display: flex; flex-wrap: wrap; align-items: center; gap: 0.25rem 0.75rem }
 .review .stars { margin-inline-start: auto; font-size: 1.6rem }
-.new-best, .practice, .turned { padding: 0.1rem 0.6rem; border-radius: 1rem; font-size: 0.8rem; font-weight: 700; background: var(--gold) }
-.practice { color: var(--ink); background: var(--good) }
-.turned { color: var(--ink); background: var(--sky) }
-.marks { position: absolute; inset: auto auto 0.4rem 0.5rem; display: grid; justify-items: start; gap: 0.2rem; pointer-events: none }
 .review .least { flex: 1 1 100%; text-align: end }
 .review q { font-size: 1.05rem }
 .review dl { display: grid; grid-template-columns: 1fr 1fr; gap: 0.6rem; margin: 0.4rem 0 0 }
@@ -121,25 +240,24 @@ h1 { margin: 0; font-size: 1.35rem; line-height: 1 }
 .review :is(dt, small, .least) { font-size: 0.8rem; color: #3f5860 }
 .review dd { display: grid; margin: 0; color: var(--ink) }
 
-.stars { display: inline-flex; color: rgb(130 140 140 / 0.45) }
-.stars span { display: flex }
-.stars svg { width: 1em; height: 1em; fill: currentColor }
-.stars .earned { color: #f5a800 }
-
 @keyframes drop-in { from { translate: 0 -2rem; opacity: 0 } }
 
-/* This corner is far from the bars and the roller, and the word is small enough to miss the roll. */
-.notice {
-  position: absolute;
-  inset: auto 0 0 auto;
-  margin: 0;
-  padding: 0.05em 0.35em;
-  border-top-left-radius: 0.5em;
-  font: 700 clamp(0.8rem, 2.1vw, 1.75rem) / 1.15 var(--font-heading);
-  color: var(--ink);
-  background: var(--cream);
-  pointer-events: none;
+@media (orientation: portrait) {
+  .review dl { grid-template-columns: 1fr }
 }
+
+@media (height < 33.75em), (width < 760px) and (height < 720px) {
+  .review { top: 0.4rem; width: min(44rem, 100% - 1.5rem); line-height: 1.25 }
+  .review header { gap: 0 0.4rem }
+  .review .least { flex: 0 1 auto }
+  .review q { font-size: 0.8rem }
+  .review .stars { font-size: 1.1rem }
+  .review dl { grid-template-columns: 1fr 1fr; gap: 0.4rem; margin: 0 }
+  .review dl > div { padding: 0.1rem 0.5rem }
+  .review dd { display: flex; flex-wrap: wrap; gap: 0 0.5rem }
+}
+
+/* The help */
 
 .help { width: min(38rem, 100% - 1.5rem); max-width: none; padding-bottom: 0; color: var(--cream); background: var(--slate) }
 .help :is(ol, ul) { display: grid; gap: 0.4rem; margin-block: 0.75rem }
@@ -214,7 +332,39 @@ h1 { margin: 0; font-size: 1.35rem; line-height: 1 }
 .figures { display: flex; gap: 1.75rem; margin: 0 }
 .figures dd { margin: 0; font-size: 1.35rem; font-weight: 700; white-space: nowrap }
 
-/* A replay */
+@media (width < 760px) {
+  .controls { grid-template-columns: minmax(0, 1fr) auto; gap: 0.5rem 1rem }
+  .big-button { grid-area: 2 / 1 / 3 / 3 }
+  .figures { gap: 0.9rem }
+  .figures dd { font-size: 1.05rem }
+}
+
+@media (width < 520px) {
+  .afterward { gap: 0.5rem; padding-inline: 0.5rem }
+  .afterward button { padding-inline: 0.75rem; font-size: 0.95rem }
+}
+
+@media (width < 400px) {
+  .controls { column-gap: 0.5rem; padding-inline: 0.75rem }
+  .figures { gap: 0.6rem }
+  .afterward { gap: 0.25rem; padding-inline: 0.25rem }
+  .afterward button { padding-inline: 0.55rem; font-size: 0.85rem }
+}
+
+@media (height < 540px) and (width >= 540px) {
+  .controls { grid-template-columns: 1fr minmax(11rem, 16rem) auto; gap: 1rem; padding-block: 0.2rem 0.45rem }
+  .big-button { grid-area: auto }
+  .big-button button, .afterward button { height: 2.5rem; font-size: 1rem }
+  .figures dd { font-size: 1rem }
+  .afterward { height: 3.25rem }
+}
+
+@media (height < 540px) and (540px <= width < 680px) {
+  .controls { column-gap: 0.6rem; padding-inline: 0.75rem }
+  .figures { gap: 0.6rem }
+}
+
+/* A replay, and its findings */
 
 .game.replaying { grid-template-rows: auto minmax(0, 1fr) auto auto }
 .game.replaying .picture { cursor: default }
@@ -222,7 +372,7 @@ h1 { margin: 0; font-size: 1.35rem; line-height: 1 }
 .findings { display: flex; flex-wrap: wrap; align-items: center; gap: 0.2rem; padding: 0.3rem 0.5rem 0; font-size: 0.75rem }
 .findings :is(h2, h3, p) { margin: 0; font: inherit; color: var(--mist) }
 .findings h2 { display: none }
-.findings button { min-height: 1.5rem; padding: 0 0.4rem; font-size: inherit; font-weight: 400; white-space: nowrap }
+.findings button { min-height: 1.5rem; padding: 0 0.4rem; font-size: inherit; font-weight: 400; white-space: nowrap; background-color: var(--slate) }
 
 /* A wide window has room for the findings beside the picture. */
 @media (width >= 540px) and (orientation: landscape) {
@@ -238,8 +388,10 @@ h1 { margin: 0; font-size: 1.35rem; line-height: 1 }
   .findings button { min-height: 2.25rem; padding-inline: 0.75rem }
 }
 
-.findings button, .replay-buttons :not(.primary) { background-color: var(--slate) }
+/* A replay's bar */
+
 .replay-buttons { display: flex; gap: 0.5rem }
+.replay-buttons :not(.primary) { background-color: var(--slate) }
 .replay-buttons button { flex: 1 1 auto; height: 2.75rem; padding-inline: 0.5rem; border-radius: 2rem }
 
 .timeline {
@@ -268,109 +420,21 @@ h1 { margin: 0; font-size: 1.35rem; line-height: 1 }
 .track input::-webkit-slider-thumb { appearance: none; width: var(--thumb); height: 1.75rem; margin: 0; border: 2px solid var(--ink); border-radius: 6px; background: var(--cream) }
 .track input::-moz-range-thumb { box-sizing: border-box; width: var(--thumb); height: 1.75rem; border: 2px solid var(--ink); border-radius: 6px; background: var(--cream) }
 
-/* A size in em grows with the browser's text, as what has to fit does. At 16px, 73.75em is 1180px. */
-@media (width < 73.75em) {
-  .order-book button { grid-template-columns: auto; justify-items: center; padding: 0.1rem 0.3rem 0.35rem }
-  .order-book .portrait { grid-row: auto; font-size: 1.15rem }
-  .order-book .name { display: none }
-  .order-book .stars { font-size: 0.55rem }
-}
-
 @media (width < 760px) {
-  .game > header { flex-wrap: wrap; justify-content: space-between; gap: 0; padding: 0.25rem 0.75rem }
-  h1 { flex: 1; font-size: 1.1rem }
-  .order-book { order: 1; flex-basis: 100%; justify-content: space-between; gap: 0 }
-  .order-book button { flex: 0 1 3.4rem; padding-inline: 0 }
-  .controls { grid-template-columns: minmax(0, 1fr) auto; gap: 0.5rem 1rem }
-  .big-button { grid-area: 2 / 1 / 3 / 3 }
   .replay-bar { row-gap: 0.2rem; padding-block: 0.3rem 0.5rem }
   .replay-buttons { grid-area: 3 / 1 / 4 / 3 }
   .replay-buttons button { height: 2.25rem }
   .timeline b, .legend { font-size: 0.75rem }
-  .figures { gap: 0.9rem }
-  .figures dd { font-size: 1.05rem }
 }
 
-@media (width < 520px) {
-  .afterward { gap: 0.5rem; padding-inline: 0.5rem }
-  .afterward button { padding-inline: 0.75rem; font-size: 0.95rem }
-}
-
-@media (width < 400px) {
-  .controls { column-gap: 0.5rem; padding-inline: 0.75rem }
-  .figures { gap: 0.6rem }
-  .afterward { gap: 0.25rem; padding-inline: 0.25rem }
-  .afterward button { padding-inline: 0.55rem; font-size: 0.85rem }
-}
-
-@media (orientation: portrait) {
-  .review dl { grid-template-columns: 1fr }
-  .ticket { inset: 4.25rem auto auto 0.75rem; width: min(29rem, 100% - 1.5rem) }
-  .ticket .turned { inset: calc(100% - 0.3rem) 0.75rem auto auto }
-}
-
-/* A phone on its side has no height to spare. */
 @media (height < 540px) and (width >= 540px) {
-  .game > header { flex-wrap: nowrap; gap: 0.75rem; padding-block: 0 }
-  h1 { flex: initial }
-  .order-book { order: 0; flex-basis: auto; justify-content: center }
-  .controls { grid-template-columns: 1fr minmax(11rem, 16rem) auto; gap: 1rem; padding-block: 0.2rem 0.45rem }
-  .big-button, .replay-buttons { grid-area: auto }
   .replay-bar { row-gap: 0; padding-block: 0.1rem 0.25rem }
+  .replay-buttons { grid-area: auto }
   .replay-buttons button { height: 2.25rem }
   .timeline { grid-template-columns: 6.75rem 1fr auto }
-  .timeline b, .legend { font-size: 0.75rem }
+  .timeline b { font-size: 0.75rem }
   .track { grid-area: 1 / 2 }
   .legend { display: grid; gap: 0; font-size: 0.65rem; line-height: 1 }
-  .big-button button, .afterward button { height: 2.5rem; font-size: 1rem }
-  .figures dd { font-size: 1rem }
-  .afterward { height: 3.25rem }
-  .ticket { inset: auto auto 0.4rem 0.5rem; width: min(29rem, 55%) }
-  .ticket q { display: none }
-}
-
-/* On a small one, the title gives its room to the buttons. Screen readers still have it. */
-@media (height < 540px) and (540px <= width < 680px) {
-  h1 { position: absolute; clip-path: inset(50%) }
-  .order-book { justify-content: start }
-  .controls { column-gap: 0.6rem; padding-inline: 0.75rem }
-  .figures { gap: 0.6rem }
-}
-
-/* Smaller marks stay off the roll, and fit in the review's heading. */
-@media (height < 33.75em), (width < 760px) {
-  .new-best, .practice, .turned { padding: 0 0.4rem; font-size: 0.7rem; line-height: 1.3 }
-  .marks { bottom: 0.25rem; left: 0.25rem; gap: 2px }
-}
-
-/* On a taller phone, a ticket that offers a replay stays at the top, and ends above the roller. */
-@media (width < 520px) and (720px <= height < 840px) {
-  .ticket.offers-replay { gap: 0.2rem; padding: 0.5rem 0.75rem }
-  .ticket.offers-replay h2 { font-size: 1.05rem }
-  .ticket.offers-replay .saved-best { padding-top: 0.3rem; font-size: 0.8rem }
-}
-
-/* On a small screen the cards are compact, so that the review doesn't cover the bed. */
-@media (height < 33.75em), (width < 760px) and (height < 720px) {
-  .paper { gap: 0.1rem; padding: 0.4rem 0.75rem }
-  .paper :is(h2, q, p, b), .ticket :is(.advice, .saved-best) { font-size: 0.8rem }
-  .ticket :is(.advice, .saved-best) { padding-top: 0.2rem }
-  .ticket.offers-replay { top: auto; bottom: 0.25rem; padding-block: 0.3rem }
-  .ticket.offers-replay .turned { inset: auto auto calc(100% - 0.3rem) 0.75rem }
-  .ticket button { min-height: 0; padding-block: 0; font-size: 0.75rem }
-  .review { top: 0.4rem; width: min(44rem, 100% - 1.5rem); line-height: 1.25 }
-  .review header { gap: 0 0.4rem }
-  .review .least { flex: 0 1 auto }
-  .review .stars { font-size: 1.1rem }
-  .review dl { grid-template-columns: 1fr 1fr; gap: 0.4rem; margin: 0 }
-  .review dl > div { padding: 0.1rem 0.5rem }
-  .review dd { display: flex; flex-wrap: wrap; gap: 0 0.5rem }
-}
-
-/* A ticket that offers a replay keeps clear of the roller and the spindle, even on the smallest phones. */
-@media (width < 360px), (width < 760px) and (height < 600px) {
-  .ticket.offers-replay q { display: none }
-  .ticket p { font-size: 0.75rem; line-height: 1.3 }
 }
 
 /* High contrast replaces every color and drops backgrounds, so shapes and its own colors stand in. */
