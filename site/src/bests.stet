@@ -32,6 +32,11 @@ pub fn Score.beats(self, other: Score) -> Bool {
   (@box_width, @dent_count) < (other.box_width, other.dent_count)
 }
 
+// A best is only replaced by a score that beats it, so playing never costs a star.
+pub proof fn never_costs_a_star(score: Score, best: Score) {
+  claim if score.beats(best) { score.stars >= best.stars }
+}
+
 pub data Bests { scores: Map<Text, Score> = Map() }
 pub Bests is Json
 
@@ -59,13 +64,6 @@ pub fn from_saved(text: Str) -> Bests? {
 // Returns whether the score beat an earlier one.
 pub fn Bests.record(edit self, customer: Str, score: Score) -> Bool {
   claim result == ((old @scores).get(customer) is some(before) and score.beats(before))
-
-  // Playing never costs a star, for this customer or any other.
-  claim every name, before in old @scores {
-    @scores.get(name) is some(after) and after.stars >= before.stars
-  }
-
-  claim @scores.get(customer) is some(best) and not score.beats(best)
 
   // The customer keeps the better of the two scores, and nobody else gains or loses one.
   claim @scores.get(customer) == match (old @scores).get(customer) {

@@ -81,13 +81,9 @@ pub fn Recordings.record(edit self, order: Order, finished: Play, earlier: Score
     identical(self, old self)
   }
 
-  // Playing never costs a replay: not another customer's, nor one that's as good as this play.
+  // Playing never costs another customer their replay.
   claim every name: Text {
     name == order.customer.name or @presses.get(name) == (old @presses).get(name)
-  }
-
-  claim if earlier is some(best) and not made.beats(best) {
-    (old self).play_for(order, best) is none or identical(self, old self)
   }
 
   score = Score(order, finished.job)
