@@ -17,6 +17,20 @@ test "the belt waits for the first press" {
   expect text(tab, "#box") != "12 cm"
 }
 
+test "the README's first play goes as it says" {
+  set_time_limit(120s)
+  tab = open_game()
+  tab.set_frame_rate(10)
+  tab.key_down("space")
+  wait(21.5s)
+  expect not tab.is_visible("Skip")
+  wait(1s)
+  tab.key_up("space")
+  tab.click("Skip")
+  expect player.read_review(tab).summary() == "1 star, 58 cm hatbox, 97 cm stayed dented"
+  expect tab.is_visible("Replay") and tab.is_visible("Try again")
+}
+
 test "each section that's squeezed past the line adds a centimeter of dent" {
   tab = open_game()
   start(tab)
